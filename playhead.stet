@@ -1,0 +1,39 @@
+// Follows the place in the song that's being played, around a loop if there is one.
+
+// A position counts frames from the start of the song, and is negative in a count-in. The limit
+// leaves room to add the length of any session without overflow.
+pub const max_position = 1 << 60
+
+pub type Position = Int where -max_position <= it <= max_position
+
+// The frame at `start` is in the loop, and the one at `end` isn't.
+pub data Loop { start: Position, end: Position } where start < end
+
+// `position` is that of the next frame to be played.
+pub data Playhead { position: Int = 0, region: Loop? = none }
+
+// Returns the position that's played after this one.
+pub spec fn successor(position: Int, region: Loop?) -> Int {
+  if region is some(looped) and position + 1 == looped.end { looped.start } else { position + 1 }
+}
+
+// Plays `frames` frames, or fewer if the end of the loop comes first, and returns how many.
+pub fn Playhead.advance(edit self, frames: Size) -> Size {
+  require frames > 0, -max_position <= @position <= 2 * max_position
+  claim 0 < result <= frames and @region == old @region
+
+  claim every played in old @position..old @position + result - 1 {
+    successor(played, @region) == played + 1
+  }
+
+  claim @position == successor(old @position + result - 1, @region)
+
+  if @region is some(looped) and @position < looped.end <= @position + frames {
+    played = looped.end - @position
+    @position = looped.start
+    return played
+  }
+
+  @position += frames
+  frames
+}
