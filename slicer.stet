@@ -1,3 +1,191 @@
 // Cuts a studio's continuous input into takes that sit correctly on the song's timeline.
+//
+// The recorder pushes one frame of input for each frame that its device plays, even while the song
+// is stopped, and reports each event between two pushes. After a push, it reads until it's given
+// `nothing`. A frame is one sample for each channel, and all times and lengths count frames.
 
-pub module
+import ./playhead { Loop, Position }
+import ./tape { Tape }
+import ./timeline { Pass, Timeline }
+
+pub data Settings {
+  // How many interleaved samples make a frame.
+  channels: Int,
+
+  // The round trip: what's played along with output frame n arrives in input frame n + latency.
+  latency: Int,
+
+  // The extra audio that a take has at each end, for fades.
+  margin: Int,
+
+  // The most that may be pushed before `read` has to give `nothing` again. It's at least the
+  // largest block that the device delivers.
+  max_backlog: Int,
+}
+
+// These limits are far beyond any studio's needs, and keep the arithmetic from overflowing.
+export const max_channels = 4096
+export const max_setting_frames = 1 << 31
+
+// Why a call was refused. A call that's refused changes nothing.
+pub type Problem =
+  | bad_settings
+  | bad_position
+  | empty_loop
+  | partial_frame
+  | backlog_full
+  | finished
+  | no_room
+
+// A pass whose audio is about to be read. Its first `lead_in` frames come before `position`.
+pub data Start { position: Int, lead_in: Int }
+
+// A pass that's worth keeping. Its audio is `lead_in + frames + lead_out` frames long.
+pub data Take {
+  // Where in the song the first frame after the lead-in belongs.
+  position: Int,
+
+  // The length without the margins, which is never 0.
+  frames: Int,
+
+  // The margins. One is only shorter than `Settings.margin` where the input began or finished.
+  lead_in: Int,
+  lead_out: Int,
+
+  // How many frames had been pushed before the first frame after the lead-in.
+  input_frame: Int,
+}
+
+// Passes come one at a time and in order, each as `begin`, some `audio`, and then `keep`. `audio`
+// says how many frames were put in the caller's buffer.
+pub type Output = nothing | begin(Start) | audio(Int) | keep(Take)
+
+pub type Slicer {
+  settings: Settings,
+  timeline: Timeline,
+  tape: Tape,
+
+  // The next input frame to hand out, once the timeline's first pass has begun.
+  cursor: Size? = none,
+
+  // The frames that were pushed since `read` last gave `nothing`.
+  backlog: Size = 0,
+  is_finished: Bool = false,
+}
+
+// Makes a slicer that's stopped at position 0, with no loop.
+export fn Slicer.new(settings: Settings) -> Slicer fails Problem {
+  if not settings.is_valid() { fail :bad_settings }
+  Slicer { settings, timeline: Timeline(), tape: Tape(settings.tape_frames() * settings.channels) }
+}
+
+fn Settings.is_valid(self) -> Bool {
+  1 <= @channels <= max_channels
+    and 0 <= @latency <= max_setting_frames
+    and 0 <= @margin <= max_setting_frames
+    and 1 <= @max_backlog <= max_setting_frames
+}
+
+// A pass's lead-in is read after the lead-out of the one before, which ends two margins later.
+fn Settings.tape_frames(self) -> Size { 2 * @margin + @max_backlog }
+
+// Returns the song position of the next frame to be played.
+export fn Slicer.position(self) -> Int { @timeline.playhead.position }
+
+// Plays the song from the present position.
+export fn Slicer.play(edit self) { @timeline.play() }
+
+// Stops the song and the recording. The last take is complete once another `latency + margin`
+// frames have been pushed.
+export fn Slicer.stop(edit self) { @timeline.stop() }
+
+// Moves to another position, whether or not the song is playing.
+export fn Slicer.jump(edit self, position: Int) fails Problem {
+  @timeline.jump(Position.of(position) else fail :bad_position)
+}
+
+// From now on, the frame at `start` follows the one before `end`.
+export fn Slicer.set_loop(edit self, start: Int, end: Int) fails Problem {
+  loop_start = Position.of(start) else fail :bad_position
+  loop_end = Position.of(end) else fail :bad_position
+  if loop_end <= loop_start { fail :empty_loop }
+  @timeline.set_loop(Loop { start: loop_start, end: loop_end })
+}
+
+export fn Slicer.clear_loop(edit self) { @timeline.set_loop(none) }
+
+// Starts recording. If the song is stopped, the first take begins at Play.
+export fn Slicer.record(edit self) { @timeline.record() }
+
+// Ends the recording, and lets the song play on.
+export fn Slicer.stop_recording(edit self) { @timeline.stop_recording() }
+
+// Says that there will be no more input, as when the device is closed or lost. It stops the song,
+// and `read` then ends each pass with as much of it as arrived.
+export fn Slicer.finish(edit self) {
+  @timeline.stop()
+  @is_finished = true
+}
+
+// Adds the next frames of input, and moves the song on by as many if it's playing.
+export fn Slicer.push(edit self, samples: [F32]) fails Problem {
+  if @is_finished { fail :finished }
+  if samples.size % @settings.channels != 0 { fail :partial_frame }
+
+  frames = samples.size / @settings.channels
+  if @backlog + frames > @settings.max_backlog { fail :backlog_full }
+
+  @tape.write(samples)
+  @timeline.advance(frames)
+  @backlog += frames
+}
+
+// Returns the next thing for the recorder to do. Audio is put at the start of `buffer`, which has
+// to have room for at least one frame.
+export fn Slicer.read(edit self, edit buffer: [F32]) -> Output fails Problem {
+  if buffer.size < @settings.channels { fail :no_room }
+
+  now = @timeline.now()
+  pass = @timeline.first() else return @catch_up()
+  if now <= pass.start + @settings.latency { return @catch_up() }
+
+  cut = take_so_far(pass, now, @settings)
+  cursor = @cursor else {
+    @cursor = cut.input_frame - cut.lead_in
+    return :begin(Start { position: cut.position, lead_in: cut.lead_in })
+  }
+
+  channels = @settings.channels
+  frames = min(cut.input_frame + cut.frames + cut.lead_out - cursor, buffer.size / channels)
+  if frames > 0 {
+    @tape.read(cursor * channels, edit buffer[..frames * channels])
+    @cursor = cursor + frames
+    return :audio(frames)
+  }
+
+  has_all_arrived = @is_finished or pass.end + @settings.latency + @settings.margin <= now
+  if not (@timeline.is_first_over() and has_all_arrived) { return @catch_up() }
+
+  @timeline.remove_first()
+  @cursor = none
+  :keep(cut)
+}
+
+fn Slicer.catch_up(edit self) -> Output {
+  @backlog = 0
+  :nothing
+}
+
+// Returns as much of a pass's take as the first `now` frames of input hold.
+fn take_so_far(pass: Pass, now: Size, settings: Settings) -> Take {
+  start = pass.start + settings.latency
+  end = min(pass.end + settings.latency, now)
+
+  Take {
+    position: pass.position,
+    frames: end - start,
+    lead_in: min(settings.margin, start),
+    lead_out: min(settings.margin, now - end),
+    input_frame: start,
+  }
+}

@@ -1,0 +1,101 @@
+import ./recorder { Recorder, Saved }
+
+const mono = Settings { channels: 1, latency: 3, margin: 2, max_backlog: 4 }
+
+fn counting(first: Int, last: Int) -> List<F32> {
+  List.filled_by(last - first + 1, i => F32(first + i))
+}
+
+// Returns each take's position and length.
+fn Recorder.places(self) -> List<(Int, Int)> {
+  @saved.map(saved => (saved.cut.position, saved.cut.frames))
+}
+
+fn recording(settings: Settings) -> Recorder {
+  var recorder = Recorder(settings)
+  recorder.slicer.record()
+  recorder.slicer.play()
+  recorder
+}
+
+test "a take is moved back by the latency, and has a margin at each end" {
+  var recorder = Recorder(mono)
+  recorder.perform(10)
+  recorder.slicer.jump(500)
+  recorder.slicer.record()
+  recorder.slicer.play()
+  recorder.perform(6)
+  recorder.slicer.stop()
+  recorder.perform(4)
+  expect recorder.saved.is_empty()
+
+  recorder.perform(1)
+  cut = Take { position: 500, frames: 6, lead_in: 2, lead_out: 2, input_frame: 13 }
+  expect recorder.saved == [Saved { cut, samples: counting(12, 21) }]
+}
+
+test "passes meet exactly, and stopping in the middle of one keeps it" {
+  var recorder = recording(Settings { ..mono, channels: 2 })
+  recorder.slicer.set_loop(0, 10)
+  recorder.perform(24)
+  recorder.slicer.stop()
+  recorder.perform(5)
+
+  expect recorder.places() == [(0, 10), (0, 10), (0, 4)]
+  expect recorder.saved.map(saved => saved.samples)
+    == [counting(3, 30), counting(23, 50), counting(43, 58)]
+}
+
+test "a margin is short where the input begins or finishes" {
+  var recorder = recording(Settings { ..mono, latency: 1, margin: 5 })
+  recorder.perform(4)
+  recorder.slicer.stop()
+  recorder.perform(3)
+  recorder.slicer.finish()
+  recorder.drain()
+
+  cut = Take { position: 0, frames: 4, lead_in: 1, lead_out: 2, input_frame: 1 }
+  expect recorder.saved == [Saved { cut, samples: counting(1, 7) }]
+}
+
+test "losing the device keeps what had arrived, and makes no take of what hadn't" {
+  var recorder = recording(mono)
+  recorder.slicer.set_loop(0, 10)
+  recorder.perform(21)
+  recorder.slicer.finish()
+  recorder.drain()
+
+  expect recorder.places() == [(0, 10), (0, 8)] and recorder.start is none
+  expect recorder.slicer.push([F32(1)]) fails :finished
+}
+
+test "a block that's refused can be pushed after reading" {
+  var recorder = recording(mono)
+  recorder.push(counting(1, 3))
+  expect recorder.push(counting(4, 5)) fails :backlog_full
+  expect recorder.slicer.position() == 3
+
+  recorder.drain()
+  recorder.push(counting(4, 7))
+  recorder.slicer.finish()
+  recorder.drain()
+  expect recorder.saved[0].samples == counting(2, 7)
+}
+
+test "bad arguments are refused" {
+  var slicer = Slicer(Settings { ..mono, channels: 2 }), buffer = [F32(0)]
+  expect slicer.push(counting(1, 3)) fails :partial_frame
+  expect slicer.read(edit buffer) fails :no_room
+  expect slicer.set_loop(5, each(4, 5)) fails :empty_loop
+  expect slicer.set_loop(0, Int.max_value()) fails :bad_position
+  expect slicer.set_loop(Int.min_value(), 0) fails :bad_position
+  expect slicer.jump(each(Int.min_value(), Int.max_value())) fails :bad_position
+}
+
+test "bad settings are refused" {
+  bad = each(-1, max_setting_frames + 1)
+  expect Slicer(Settings { ..mono, channels: each(0, max_channels + 1) }) fails :bad_settings
+  expect Slicer(Settings { ..mono, latency: bad }) fails :bad_settings
+  expect Slicer(Settings { ..mono, margin: bad }) fails :bad_settings
+  expect Slicer(Settings { ..mono, max_backlog: each(0, bad) }) fails :bad_settings
+}
