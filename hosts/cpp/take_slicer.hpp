@@ -1,0 +1,102 @@
+// A C++ owner for the library's handle. The generated slicer.h documents each call.
+#pragma once
+
+#include <cstdint>
+#include <span>
+#include <stdexcept>
+#include <vector>
+
+// Without this, g++ warns about any class that has one of the library's structs as a member.
+#define STET_HIDES_NOTHING
+#include "slicer.h"
+
+namespace takes {
+
+using Settings = slicer_Settings;
+using Start = slicer_Start;
+using Take = slicer_Take;
+
+// Thrown by a call that the library refuses. Such a call changes nothing.
+struct Refused : std::runtime_error {
+  explicit Refused(slicer_Problem problem) : runtime_error(describe(problem)), problem(problem) {}
+
+  slicer_Problem problem;
+
+ private:
+  static const char *describe(slicer_Problem problem) {
+    switch (problem) {
+      case slicer_Problem_bad_settings: return "a setting is out of range";
+      case slicer_Problem_bad_position: return "the song position is out of range";
+      case slicer_Problem_empty_loop: return "the loop doesn't end after it starts";
+      case slicer_Problem_partial_frame: return "the samples aren't a whole number of frames";
+      case slicer_Problem_backlog_full: return "more than max_backlog was pushed without reading";
+      case slicer_Problem_finished: return "the input has finished";
+      case slicer_Problem_no_room: return "the buffer is smaller than a frame";
+    }
+    return "unknown problem";
+  }
+};
+
+// Where passes go. Each comes as begin, some audio, and then keep.
+struct Sink {
+  virtual ~Sink() = default;
+  virtual void begin(const Start &start) = 0;
+  virtual void audio(std::span<const float> samples) = 0;
+  virtual void keep(const Take &take) = 0;
+};
+
+// Use it from one thread at a time.
+class Slicer {
+ public:
+  explicit Slicer(const Settings &settings)
+      : handle_(checked(slicer_Slicer_new(&settings)).ok),
+        channels_(settings.channels),
+        buffer_(buffer_frames * channels_) {}
+  Slicer(const Slicer &) = delete;
+  Slicer &operator=(const Slicer &) = delete;
+  ~Slicer() { slicer_drop_Slicer(&handle_); }
+
+  int64_t position() const { return slicer_Slicer_position(&handle_); }
+  void play() { slicer_Slicer_play(&handle_); }
+  void stop() { slicer_Slicer_stop(&handle_); }
+  void jump(int64_t position) { checked(slicer_Slicer_jump(&handle_, position)); }
+  void set_loop(int64_t start, int64_t end) { checked(slicer_Slicer_set_loop(&handle_, start, end)); }
+  void clear_loop() { slicer_Slicer_clear_loop(&handle_); }
+  void record() { slicer_Slicer_record(&handle_); }
+  void stop_recording() { slicer_Slicer_stop_recording(&handle_); }
+  void finish() { slicer_Slicer_finish(&handle_); }
+
+  void push(std::span<const float> samples) {
+    checked(slicer_Slicer_push(&handle_, {samples.data(), samples.size()}));
+  }
+
+  // Gives the sink all that's ready. Call it after each push, and after finish. If the sink throws,
+  // what it was being given isn't given again.
+  void drain(Sink &sink) {
+    for (;;) {
+      auto output = checked(slicer_Slicer_read(&handle_, {buffer_.data(), buffer_.size()})).ok;
+      switch (output.kind) {
+        case slicer_Output_nothing: return;
+        case slicer_Output_begin: sink.begin(output.begin); break;
+        case slicer_Output_audio: sink.audio(std::span(buffer_).first(output.audio * channels_)); break;
+        case slicer_Output_keep: sink.keep(output.keep); break;
+      }
+    }
+  }
+
+ private:
+  static constexpr size_t buffer_frames = 1024;
+
+  // Every result that can fail has the same two kinds, in the same order.
+  template <class Result>
+  static Result checked(Result result) {
+    if (result.kind == slicer_NothingOrProblem_failed) throw Refused(result.failed);
+    return result;
+  }
+
+  slicer_Slicer handle_;
+  size_t channels_;
+  std::vector<float> buffer_;
+};
+
+}  // namespace takes

@@ -1,0 +1,131 @@
+// Tests the built library from C++.
+#include <bit>
+#include <cstdio>
+#include <cstdlib>
+#include <cstring>
+#include <deque>
+
+#include "take_slicer.hpp"
+
+#define EXPECT(condition) ((condition) ? void() : failed(#condition, __LINE__))
+
+namespace {
+
+void failed(const char *condition, int line) {
+  std::fprintf(stderr, "tests.cpp:%d: failed: %s\n", line, condition);
+  std::exit(1);
+}
+
+struct Memory : takes::Sink {
+  struct Saved {
+    takes::Take take;
+    std::vector<float> samples;
+  };
+
+  std::vector<float> file;
+  std::vector<Saved> saved;
+
+  void begin(const takes::Start &) override { file.clear(); }
+  void audio(std::span<const float> samples) override {
+    file.insert(file.end(), samples.begin(), samples.end());
+  }
+  void keep(const takes::Take &take) override { saved.push_back({take, file}); }
+};
+
+takes::Settings settings(int64_t channels, int64_t latency, int64_t margin) {
+  takes::Settings settings{};
+  settings.channels = channels;
+  settings.latency = latency;
+  settings.margin = margin;
+  settings.max_backlog = 64;
+  return settings;
+}
+
+// A cable runs from the output to the input, and each sample of the song is its own position. So
+// every sample of a take says where it belongs.
+void a_loopback_lands_on_its_own_position() {
+  const int64_t latency = 137, margin = 16;
+  takes::Slicer slicer(settings(1, latency, margin));
+  Memory disk;
+  std::deque<float> cable(latency, 0.0f);
+  auto run = [&](int frames) {
+    for (int i = 0; i < frames; i++) {
+      cable.push_back(float(slicer.position()));
+      slicer.push({&cable.front(), 1});
+      cable.pop_front();
+      slicer.drain(disk);
+    }
+  };
+
+  slicer.jump(900);
+  slicer.set_loop(1000, 1100);
+  slicer.record();
+  slicer.play();
+  run(350);
+  slicer.jump(5000);
+  run(30);
+  slicer.stop();
+  run(latency + margin);
+
+  const std::pair<int64_t, int64_t> places[] = {{900, 200}, {1000, 100}, {1000, 50}, {5000, 30}};
+  EXPECT(disk.saved.size() == std::size(places));
+  for (size_t n = 0; n < disk.saved.size(); n++) {
+    const auto &[take, samples] = disk.saved[n];
+    EXPECT(std::pair(take.position, take.frames) == places[n]);
+    EXPECT(take.lead_in == margin && take.lead_out == margin);
+    EXPECT(std::ssize(samples) == take.frames + 2 * margin);
+    for (int64_t i = 0; i < take.frames; i++) EXPECT(samples[margin + i] == float(take.position + i));
+  }
+}
+
+// Stet can't tell one NaN from another, so this is the only test of their payloads.
+void every_bit_is_kept() {
+  const uint32_t patterns[] = {0x80000000, 1, 0x7f800000, 0xffc01234, 0x7f800001, 0x3f800000, 0};
+  std::vector<float> input;
+  for (size_t i = 0; i < 3000; i++) input.push_back(std::bit_cast<float>(patterns[i % 7]));
+
+  takes::Slicer slicer(settings(3, 0, 5));
+  Memory disk;
+  slicer.record();
+  slicer.play();
+  for (size_t at = 0; at < input.size(); at += 150) {
+    slicer.push(std::span(input).subspan(at, 150));
+    slicer.drain(disk);
+  }
+  slicer.finish();
+  slicer.drain(disk);
+
+  EXPECT(disk.saved.size() == 1 && disk.saved[0].samples.size() == input.size());
+  EXPECT(std::memcmp(disk.saved[0].samples.data(), input.data(), input.size() * sizeof(float)) == 0);
+}
+
+bool is_refused(slicer_Problem problem, auto call) {
+  try {
+    call();
+  } catch (const takes::Refused &refused) {
+    return refused.problem == problem;
+  }
+  return false;
+}
+
+void a_mistake_is_an_exception_and_not_a_crash() {
+  EXPECT(is_refused(slicer_Problem_bad_settings, [] { takes::Slicer(settings(-1, 0, 0)); }));
+
+  takes::Slicer slicer(settings(2, 0, 0));
+  EXPECT(is_refused(slicer_Problem_bad_position, [&] { slicer.jump(INT64_MAX); }));
+  EXPECT(is_refused(slicer_Problem_empty_loop, [&] { slicer.set_loop(7, 7); }));
+  EXPECT(is_refused(slicer_Problem_partial_frame, [&] { slicer.push(std::vector<float>(3)); }));
+  EXPECT(is_refused(slicer_Problem_backlog_full, [&] { slicer.push(std::vector<float>(130)); }));
+  slicer.push({});
+  slicer.finish();
+  EXPECT(is_refused(slicer_Problem_finished, [&] { slicer.push(std::vector<float>(2)); }));
+}
+
+}  // namespace
+
+int main() {
+  a_loopback_lands_on_its_own_position();
+  every_bit_is_kept();
+  a_mistake_is_an_exception_and_not_a_crash();
+  std::puts("The C++ tests passed.");
+}
