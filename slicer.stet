@@ -18,6 +18,9 @@ pub data Settings {
   // The extra audio that a take has at each end, for fades.
   margin: Int,
 
+  // How late Record may be: it acts as if it had been pressed this much earlier.
+  reach_back: Int,
+
   // The most that may be pushed before `read` has to give `nothing` again. It's at least the
   // largest block that the device delivers.
   max_backlog: Int,
@@ -76,18 +79,24 @@ pub type Slicer {
 // Makes a slicer that's stopped at position 0, with no loop.
 export fn Slicer.new(settings: Settings) -> Slicer fails Problem {
   if not settings.is_valid() { fail :bad_settings }
-  Slicer { settings, timeline: Timeline(), tape: Tape(settings.tape_frames() * settings.channels) }
+
+  Slicer {
+    settings,
+    timeline: Timeline(settings.reach_back),
+    tape: Tape(settings.tape_frames() * settings.channels),
+  }
 }
 
 fn Settings.is_valid(self) -> Bool {
   1 <= @channels <= max_channels
     and 0 <= @latency <= max_setting_frames
     and 0 <= @margin <= max_setting_frames
+    and 0 <= @reach_back <= max_setting_frames
     and 1 <= @max_backlog <= max_setting_frames
 }
 
 // A pass's lead-in is read after the lead-out of the one before, which ends two margins later.
-fn Settings.tape_frames(self) -> Size { 2 * @margin + @max_backlog }
+fn Settings.tape_frames(self) -> Size { @reach_back + 2 * @margin + @max_backlog }
 
 // Returns the song position of the next frame to be played.
 export fn Slicer.position(self) -> Int { @timeline.playhead.position }
@@ -114,7 +123,8 @@ export fn Slicer.set_loop(edit self, start: Int, end: Int) fails Problem {
 
 export fn Slicer.clear_loop(edit self) { @timeline.set_loop(none) }
 
-// Starts recording. If the song is stopped, the first take begins at Play.
+// Starts recording, from `reach_back` frames ago. It doesn't reach to before Play, or into what's
+// already recorded. If the song is stopped, the first take begins at Play.
 export fn Slicer.record(edit self) { @timeline.record() }
 
 // Ends the recording, and lets the song play on.

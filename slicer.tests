@@ -1,6 +1,6 @@
 import ./recorder { Recorder, Saved }
 
-const mono = Settings { channels: 1, latency: 3, margin: 2, max_backlog: 4 }
+const mono = Settings { channels: 1, latency: 3, margin: 2, reach_back: 0, max_backlog: 4 }
 
 fn counting(first: Int, last: Int) -> List<F32> {
   List.filled_by(last - first + 1, i => F32(first + i))
@@ -44,6 +44,19 @@ test "passes meet exactly, and stopping in the middle of one keeps it" {
   expect recorder.places() == [(0, 10), (0, 10), (0, 4)]
   expect recorder.saved.map(saved => saved.samples)
     == [counting(3, 30), counting(23, 50), counting(43, 58)]
+}
+
+test "a late Record has the audio that it reached for, and a margin before that" {
+  var recorder = Recorder(Settings { ..mono, latency: 0, reach_back: 20 })
+  recorder.slicer.play()
+  recorder.perform(100)
+  recorder.slicer.record()
+  recorder.perform(5)
+  recorder.slicer.stop_recording()
+  recorder.perform(2)
+
+  cut = Take { position: 80, frames: 25, lead_in: 2, lead_out: 2, input_frame: 80 }
+  expect recorder.saved == [Saved { cut, samples: counting(79, 107) }]
 }
 
 test "a margin is short where the input begins or finishes" {
@@ -97,5 +110,6 @@ test "bad settings are refused" {
   expect Slicer(Settings { ..mono, channels: each(0, max_channels + 1) }) fails :bad_settings
   expect Slicer(Settings { ..mono, latency: bad }) fails :bad_settings
   expect Slicer(Settings { ..mono, margin: bad }) fails :bad_settings
+  expect Slicer(Settings { ..mono, reach_back: bad }) fails :bad_settings
   expect Slicer(Settings { ..mono, max_backlog: each(0, bad) }) fails :bad_settings
 }

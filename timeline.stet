@@ -8,7 +8,17 @@ import ./playhead { Loop, Playhead, Position }
 // The frames from `start` up to `end` played consecutive positions of the song, from `position` on.
 pub data Pass { start: Size, end: Size, position: Int }
 
+// Returns the part of a pass that isn't before frame `start`.
+fn Pass.since(self, start: Int) -> Pass {
+  require start <= @end
+
+  if start <= @start { return self }
+  Pass { start, end: @end, position: @position + (start - @start) }
+}
+
 pub type Timeline {
+  // How many frames before its press a Record takes effect.
+  pub readonly reach_back: Size,
   pub readonly playhead: Playhead = Playhead {},
   pub readonly is_playing: Bool = false,
   pub readonly is_recording: Bool = false,
@@ -16,11 +26,14 @@ pub type Timeline {
   // Recorded passes that are over, oldest first.
   recorded: Deque<Pass> = Deque(),
 
+  // Passes that are over and weren't recorded, but that a late Record could still reach.
+  recent: Deque<Pass> = Deque(),
+
   // The pass that can still grow. It always ends at the present, and may be empty.
   current: Pass = Pass { start: 0, end: 0, position: 0 },
 }
 
-pub fn Timeline.new() -> Timeline { Timeline {} }
+pub fn Timeline.new(reach_back: Size) -> Timeline { Timeline { reach_back } }
 
 // Returns how many frames have gone by, whether or not the song was playing.
 pub fn Timeline.now(self) -> Size { @current.end }
@@ -30,6 +43,10 @@ pub fn Timeline.play(edit self) { @is_playing = true }
 pub fn Timeline.stop(edit self) {
   @stop_recording()
   @is_playing = false
+
+  // A Record that comes after Stop is meant for what's played next.
+  @recent.clear()
+  @current = @current.since(@now())
 }
 
 pub fn Timeline.jump(edit self, position: Position) { @playhead.position = position }
@@ -38,7 +55,13 @@ pub fn Timeline.set_loop(edit self, region: Loop?) { @playhead.region = region }
 
 pub fn Timeline.record(edit self) {
   if @is_recording { return }
-  @end_pass()
+
+  start = @now() - @reach_back
+  while @recent.pop_front() is some(pass) {
+    if start < pass.end { @recorded.push_back(pass.since(start)) }
+  }
+
+  @current = @current.since(start)
   @is_recording = true
 }
 
@@ -61,10 +84,15 @@ pub fn Timeline.advance(edit self, frames: Size) {
     if @playhead.position != @current.position + (@current.end - @current.start) { @end_pass() }
     @current.end += @playhead.advance(end - @now())
   }
+
+  while @recent.first() is some(pass) and pass.end <= end - @reach_back { @recent.pop_front() }
 }
 
 fn Timeline.end_pass(edit self) {
-  if @is_recording and @current.start < @current.end { @recorded.push_back(@current) }
+  if @current.start < @current.end {
+    if @is_recording { @recorded.push_back(@current) } else { @recent.push_back(@current) }
+  }
+
   @current = Pass { start: @now(), end: @now(), position: @playhead.position }
 }
 

@@ -11,7 +11,7 @@ fn Timeline.passes(edit self) -> List<(Int, Int, Int)> {
 }
 
 fn recording_from(position: Position) -> Timeline {
-  var timeline = Timeline()
+  var timeline = Timeline(reach_back: 0)
   timeline.jump(position)
   timeline.record()
   timeline.play()
@@ -43,7 +43,7 @@ test "a jump starts a pass, unless it goes nowhere" {
 }
 
 test "Record waits for Play, and Stop ends it" {
-  var timeline = Timeline()
+  var timeline = Timeline(reach_back: 0)
   timeline.record()
   timeline.advance(7)
   timeline.play()
@@ -64,4 +64,57 @@ test "a pass is visible while it grows, and a second Record changes nothing" {
   expect not timeline.is_first_over()
   timeline.stop_recording()
   expect timeline.is_first_over()
+}
+
+// Plays a loop of ten frames for a while, and then presses Record.
+fn pressed_late(after: Size, reach_back: Size) -> Timeline {
+  var timeline = Timeline(reach_back)
+  timeline.advance(50)
+  timeline.set_loop(Loop { start: 0, end: 10 })
+  timeline.play()
+  timeline.advance(after)
+  timeline.record()
+  timeline
+}
+
+test "a late Record reaches back, but not to before Play" {
+  var far = pressed_late(after: 7, reach_back: 30), near = pressed_late(after: 7, reach_back: 4)
+  far.advance(1)
+  near.advance(1)
+  expect far.passes() == [(50, 58, 0)]
+  expect near.passes() == [(53, 58, 3)]
+}
+
+test "a late Record reaches across the loop's seam" {
+  var timeline = pressed_late(after: 32, reach_back: 15)
+  expect timeline.passes() == [(67, 70, 7), (70, 80, 0), (80, 82, 0)]
+}
+
+test "a late Record doesn't take again what's already recorded" {
+  var timeline = pressed_late(after: 3, reach_back: 30)
+  timeline.stop_recording()
+  timeline.advance(2)
+  timeline.record()
+  expect timeline.passes() == [(50, 53, 0), (53, 55, 3)]
+}
+
+test "Record doesn't reach across Stop" {
+  var timeline = Timeline(reach_back: 30)
+  timeline.play()
+  timeline.advance(5)
+  timeline.jump(0)
+  timeline.advance(5)
+  timeline.stop()
+  timeline.play()
+  timeline.advance(2)
+  timeline.record()
+  expect timeline.passes() == [(10, 12, 5)]
+}
+
+test "passes that are out of reach are forgotten" {
+  var timeline = Timeline(reach_back: 25)
+  timeline.set_loop(Loop { start: 0, end: 10 })
+  timeline.play()
+  timeline.advance(10_000)
+  expect timeline.recent.size == 2
 }
