@@ -11,6 +11,7 @@ pub data Recorder {
   start: Start? = none,
   file: List<F32> = [],
   saved: List<Saved> = [],
+  skipped: Size = 0,
 }
 
 pub fn Recorder.new(settings: Settings) -> Recorder {
@@ -58,6 +59,11 @@ pub fn Recorder.read_once(edit self, buffer_size: Size) -> Bool {
       }
 
       @saved.push(Saved { cut, samples: replace(edit @file, []) })
+    }
+    :skip => {
+      if @start.take() is none { panic("no pass is open") }
+      @file.clear()
+      @skipped += 1
     }
   }
 

@@ -21,6 +21,10 @@ pub data Settings {
   // How late Record may be: it acts as if it had been pressed this much earlier.
   reach_back: Int,
 
+  // A pass is silent if no sample outside its margins is further from 0 than this. 0.001 is -60
+  // dBFS, and 0 skips only digital silence.
+  silence_level: F32,
+
   // The most that may be pushed before `read` has to give `nothing` again. It's at least the
   // largest block that the device delivers.
   max_backlog: Int,
@@ -59,9 +63,10 @@ pub data Take {
   input_frame: Int,
 }
 
-// Passes come one at a time and in order, each as `begin`, some `audio`, and then `keep`. `audio`
-// says how many frames were put in the caller's buffer.
-pub type Output = nothing | begin(Start) | audio(Int) | keep(Take)
+// Passes come one at a time and in order, each as `begin`, some `audio`, and then `keep` or `skip`.
+// `audio` says how many frames were put in the caller's buffer. `skip` says that the pass was
+// silent, and its audio can be deleted.
+pub type Output = nothing | begin(Start) | audio(Int) | keep(Take) | skip
 
 pub type Slicer {
   settings: Settings,
@@ -70,6 +75,9 @@ pub type Slicer {
 
   // The next input frame to hand out, once the timeline's first pass has begun.
   cursor: Size? = none,
+
+  // Whether what's been handed out of that pass had any sound outside its margins.
+  has_sound: Bool = false,
 
   // The frames that were pushed since `read` last gave `nothing`.
   backlog: Size = 0,
@@ -92,6 +100,7 @@ fn Settings.is_valid(self) -> Bool {
     and 0 <= @latency <= max_setting_frames
     and 0 <= @margin <= max_setting_frames
     and 0 <= @reach_back <= max_setting_frames
+    and 0.0 <= @silence_level < F32.infinity()
     and 1 <= @max_backlog <= max_setting_frames
 }
 
@@ -162,6 +171,7 @@ export fn Slicer.read(edit self, edit buffer: [F32]) -> Output fails Problem {
   cut = take_so_far(pass, now, @settings)
   cursor = @cursor else {
     @cursor = cut.input_frame - cut.lead_in
+    @has_sound = false
     return :begin(Start { position: cut.position, lead_in: cut.lead_in })
   }
 
@@ -170,6 +180,14 @@ export fn Slicer.read(edit self, edit buffer: [F32]) -> Output fails Problem {
   if frames > 0 {
     @tape.read(cursor * channels, edit buffer[..frames * channels])
     @cursor = cursor + frames
+
+    // The margins belong to the neighboring passes, so their sound doesn't count.
+    first = max(cut.input_frame - cursor, 0)
+    end = min(cut.input_frame + cut.frames - cursor, frames)
+    if not @has_sound and first < end {
+      @has_sound = not is_silent(buffer[first * channels..end * channels], @settings.silence_level)
+    }
+
     return :audio(frames)
   }
 
@@ -178,7 +196,12 @@ export fn Slicer.read(edit self, edit buffer: [F32]) -> Output fails Problem {
 
   @timeline.remove_first()
   @cursor = none
-  :keep(cut)
+  if @has_sound { :keep(cut) } else { :skip }
+}
+
+// A NaN isn't silence, so a pass is kept if there's any doubt about it.
+fn is_silent(samples: [F32], level: F32) -> Bool {
+  samples.all(sample => -level <= sample <= level)
 }
 
 fn Slicer.catch_up(edit self) -> Output {

@@ -1,6 +1,13 @@
 import ./recorder { Recorder, Saved }
 
-const mono = Settings { channels: 1, latency: 3, margin: 2, reach_back: 0, max_backlog: 4 }
+const mono = Settings {
+  channels: 1,
+  latency: 3,
+  margin: 2,
+  reach_back: 0,
+  silence_level: 0.25,
+  max_backlog: 4,
+}
 
 fn counting(first: Int, last: Int) -> List<F32> {
   List.filled_by(last - first + 1, i => F32(first + i))
@@ -59,6 +66,30 @@ test "a late Record has the audio that it reached for, and a margin before that"
   expect recorder.saved == [Saved { cut, samples: counting(79, 107) }]
 }
 
+// Records three stereo passes of ten frames, in which only one sample isn't at the silence level.
+fn with_one_sample(at: Size, sample: F32) -> Recorder {
+  var recorder = recording(Settings { ..mono, channels: 2 })
+  var input = List.filled_by(70, i => if i % 3 == 0 { F32(0.25) } else { F32(-0.25) })
+  input[at] = sample
+  recorder.slicer.set_loop(0, 10)
+  recorder.feed(input[..60])
+  recorder.slicer.stop()
+  recorder.feed(input[60..])
+  recorder
+}
+
+test "one sample in any channel keeps its own pass, and not a neighbor whose margin has it" {
+  at = each(26..46)
+  recorder = with_one_sample(at, each(F32(0.26), F32(-0.26), F32.nan()))
+  expect recorder.saved.map(saved => saved.cut.input_frame) == [13] and recorder.skipped == 2
+  expect recorder.saved[0].samples.size == 28
+}
+
+test "sound before the first pass or after the last keeps nothing" {
+  recorder = with_one_sample(each(5, 66), 1.0)
+  expect recorder.saved.is_empty() and recorder.skipped == 3
+}
+
 test "a margin is short where the input begins or finishes" {
   var recorder = recording(Settings { ..mono, latency: 1, margin: 5 })
   recorder.perform(4)
@@ -111,5 +142,7 @@ test "bad settings are refused" {
   expect Slicer(Settings { ..mono, latency: bad }) fails :bad_settings
   expect Slicer(Settings { ..mono, margin: bad }) fails :bad_settings
   expect Slicer(Settings { ..mono, reach_back: bad }) fails :bad_settings
+  level: F32 = each(-0.5, F32.nan(), F32.infinity())
+  expect Slicer(Settings { ..mono, silence_level: level }) fails :bad_settings
   expect Slicer(Settings { ..mono, max_backlog: each(0, bad) }) fails :bad_settings
 }

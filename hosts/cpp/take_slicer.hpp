@@ -37,12 +37,13 @@ struct Refused : std::runtime_error {
   }
 };
 
-// Where passes go. Each comes as begin, some audio, and then keep.
+// Where passes go. Each comes as begin, some audio, and then keep, or skip if it was silent.
 struct Sink {
   virtual ~Sink() = default;
   virtual void begin(const Start &start) = 0;
   virtual void audio(std::span<const float> samples) = 0;
   virtual void keep(const Take &take) = 0;
+  virtual void skip() = 0;
 };
 
 // Use it from one thread at a time.
@@ -80,6 +81,7 @@ class Slicer {
         case slicer_Output_begin: sink.begin(output.begin); break;
         case slicer_Output_audio: sink.audio(std::span(buffer_).first(output.audio * channels_)); break;
         case slicer_Output_keep: sink.keep(output.keep); break;
+        case slicer_Output_skip: sink.skip(); break;
       }
     }
   }

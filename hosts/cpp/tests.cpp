@@ -24,12 +24,14 @@ struct Memory : takes::Sink {
 
   std::vector<float> file;
   std::vector<Saved> saved;
+  int skipped = 0;
 
   void begin(const takes::Start &) override { file.clear(); }
   void audio(std::span<const float> samples) override {
     file.insert(file.end(), samples.begin(), samples.end());
   }
   void keep(const takes::Take &take) override { saved.push_back({take, file}); }
+  void skip() override { skipped++; }
 };
 
 takes::Settings settings(int64_t channels, int64_t latency, int64_t margin) {
@@ -99,6 +101,20 @@ void every_bit_is_kept() {
   EXPECT(std::memcmp(disk.saved[0].samples.data(), input.data(), input.size() * sizeof(float)) == 0);
 }
 
+void only_a_silent_pass_is_skipped() {
+  takes::Slicer slicer(settings(1, 0, 0));
+  Memory disk;
+  slicer.set_loop(0, 2);
+  slicer.record();
+  slicer.play();
+  const float faintest = std::bit_cast<float>(1);
+  slicer.push(std::vector<float>{0.0f, -0.0f, 0.0f, faintest, 0.0f, 0.0f});
+  slicer.stop();
+  slicer.drain(disk);
+
+  EXPECT(disk.skipped == 2 && disk.saved.size() == 1 && disk.saved[0].take.input_frame == 2);
+}
+
 bool is_refused(slicer_Problem problem, auto call) {
   try {
     call();
@@ -126,6 +142,7 @@ void a_mistake_is_an_exception_and_not_a_crash() {
 int main() {
   a_loopback_lands_on_its_own_position();
   every_bit_is_kept();
+  only_a_silent_pass_is_skipped();
   a_mistake_is_an_exception_and_not_a_crash();
   std::puts("The C++ tests passed.");
 }
