@@ -1,0 +1,239 @@
+// Compares the slicer with a slow model that remembers the whole session, one frame at a time.
+
+import random
+import ./recorder { Recorder, Saved }
+import ./slicer { Settings, Take }
+
+type Few = Int where 0 <= it <= 9
+type Channels = Int where 1 <= it <= 3
+type Place = Int where -3 <= it <= 8
+
+type Step =
+  | perform(Few)
+  | rest(Few)
+  | click(Few)
+  | play
+  | stop
+  | jump(Place)
+  | set_loop(Place, Few)
+  | clear_loop
+  | record
+  | stop_recording
+  | read(Few, Few)
+
+data Setup {
+  channels: Channels,
+  latency: Few,
+  margin: Few,
+  reach_back: Few,
+  spare_backlog: Few,
+  is_running_at_first: Bool,
+  run_out: Few,
+}
+
+// One frame of output. `recording` counts the presses of Record, and is none if it isn't recorded.
+data Played { position: Int?, run: Int, recording: Int? }
+
+data Model {
+  settings: Settings,
+  input: List<F32> = [],
+  frames: List<Played> = [],
+  position: Int = 0,
+  region: (Int, Int)? = none,
+  is_playing: Bool = false,
+  stops: Int = 0,
+  presses: Int = 0,
+  recording: Int? = none,
+}
+
+fn Model.push(edit self, samples: [F32]) {
+  @input.extend(samples)
+  for _ in 0..samples.size / @settings.channels {
+    if not @is_playing {
+      @frames.push(Played { position: none, run: @stops, recording: none })
+      continue
+    }
+
+    @frames.push(Played { position: @position, run: @stops, recording: @recording })
+    @position += 1
+    if @region is some((start, end)) and @position == end { @position = start }
+  }
+}
+
+fn Model.record(edit self) {
+  if @recording is not none { return }
+  @presses += 1
+  @recording = @presses
+  for at in max(0, @frames.size - @settings.reach_back)..@frames.size {
+    edit frame = @frames[at]
+    if frame.position is not none and frame.run == @stops and frame.recording is none {
+      frame.recording = @presses
+    }
+  }
+}
+
+fn Model.stop(edit self) {
+  @is_playing = false
+  @recording = none
+  @stops += 1
+}
+
+// Returns every pass, silent or not.
+fn Model.passes(self) -> List<Take> {
+  var passes = List<Take>()
+  for heard in @settings.latency..@frames.size {
+    played = heard - @settings.latency
+    frame = @frames[played]
+    if frame.recording is none { continue }
+
+    position = frame.position else panic("only what's played is recorded")
+    lead_out = min(@settings.margin, @frames.size - heard - 1)
+    if @frames.get(played - 1) == Played { ..frame, position: position - 1 } {
+      edit pass = passes[passes.size - 1]
+      pass.frames += 1
+      pass.lead_out = lead_out
+    } else {
+      lead_in = min(@settings.margin, heard)
+      passes.push(Take { position, frames: 1, lead_in, lead_out, input_frame: heard })
+    }
+  }
+
+  passes
+}
+
+fn Model.audio(self, start: Int, end: Int) -> [F32] {
+  @input[start * @settings.channels..end * @settings.channels]
+}
+
+fn Model.takes(self) -> List<Saved> {
+  @passes().filter_map(cut => {
+    end = cut.input_frame + cut.frames
+    loud = @audio(cut.input_frame, end).count(sample => sample.abs() > @settings.silence_level)
+    if loud == 0 { return none }
+    Saved { cut, samples: @audio(cut.input_frame - cut.lead_in, end + cut.lead_out) }
+  })
+}
+
+// Every sample is different, so one that's out of place shows. Only the first `loud` aren't silent.
+fn push_both(edit recorder: Recorder, edit model: Model, frames: Int, loud: Int) {
+  channels = model.settings.channels
+  samples = List.filled_by(frames * channels, i => {
+    number = F32(model.input.size + i + 1)
+    if i < loud { -number } else { 0.25 / number }
+  })
+
+  // It reads as late as it's allowed to, which is when the most audio has to be remembered.
+  for block in samples.chunks(model.settings.max_backlog * channels) {
+    recorder.push(block) catch :backlog_full {
+      recorder.drain()
+      recorder.push(block)
+    }
+  }
+
+  model.push(samples)
+}
+
+fn apply(edit recorder: Recorder, edit model: Model, step: Step) {
+  match step {
+    :perform(frames) => push_both(edit recorder, edit model, frames, loud: 99)
+    :rest(frames) => push_both(edit recorder, edit model, frames, loud: 0)
+    :click(frames) => push_both(edit recorder, edit model, frames, loud: 1)
+    :play => {
+      recorder.slicer.play()
+      model.is_playing = true
+    }
+    :stop => {
+      recorder.slicer.stop()
+      model.stop()
+    }
+    :jump(position) => {
+      recorder.slicer.jump(position)
+      model.position = position
+    }
+    :set_loop(start, length) => {
+      recorder.slicer.set_loop(start, start + length + 1)
+      model.region = (start, start + length + 1)
+    }
+    :clear_loop => {
+      recorder.slicer.clear_loop()
+      model.region = none
+    }
+    :record => {
+      recorder.slicer.record()
+      model.record()
+    }
+    :stop_recording => {
+      recorder.slicer.stop_recording()
+      model.recording = none
+    }
+    :read(times, spare) => {
+      for _ in 0..times { _ = recorder.read_once(model.settings.channels + spare) }
+    }
+  }
+}
+
+// Returns how many takes the session made.
+fn compare(setup: Setup, steps: [Step]) -> Int {
+  settings = Settings {
+    channels: setup.channels,
+    latency: setup.latency,
+    margin: setup.margin,
+    reach_back: setup.reach_back,
+    silence_level: 0.5,
+    max_backlog: setup.spare_backlog + 1,
+  }
+
+  var recorder = Recorder(settings), model = Model { settings }
+  opening: List<Step> = if setup.is_running_at_first { [:play, :record] } else { [] }
+  for step in opening + steps + [Step.perform(setup.run_out)] {
+    apply(edit recorder, edit model, step)
+    expect recorder.slicer.position() == model.position
+  }
+
+  recorder.slicer.finish()
+  recorder.drain()
+  expect recorder.saved == model.takes() and recorder.start is none
+  expect recorder.saved.size + recorder.skipped == model.passes().size
+  recorder.saved.size
+}
+
+test "any session gives the model's takes" (setup: Setup, steps: List<Step>) {
+  _ = compare(setup, steps)
+}
+
+// Generated lists are short and often stopped, so these sessions are long and mostly playing.
+test "long, busy sessions give the model's takes" {
+  var takes = 0
+  for seed in 0..150 {
+    var rng = random.new(seed)
+    setup = Setup {
+      channels: rng.below(3) + 1,
+      latency: rng.below(10),
+      margin: rng.below(10),
+      reach_back: rng.below(10),
+      spare_backlog: rng.below(10),
+      is_running_at_first: true,
+      run_out: rng.below(10),
+    }
+
+    takes += compare(setup, List.filled_by(200, _ => random_step(edit rng)))
+  }
+
+  expect takes > 2000
+}
+
+fn random_step(edit rng: random.Rng) -> Step {
+  match rng.below(20) {
+    0..=3 => :perform(rng.below(10))
+    4..=6 => :rest(rng.below(10))
+    7 => :click(rng.below(10))
+    8..=9 => :play
+    10 => :stop
+    11 => :jump(rng.below(12) - 3)
+    12 => :set_loop(rng.below(12) - 3, rng.below(10))
+    13 => :clear_loop
+    14..=16 => :record
+    17 => :stop_recording
+    else => :read(rng.below(10), rng.below(10))
+  }
+}
