@@ -3,10 +3,11 @@
 // Time here is the output's: frame n is the nth frame that the device played. Nothing in this
 // module knows about audio or latency.
 
-import ./playhead { Loop, Playhead, Position }
+import ./playhead { Loop, Playhead, Position, max_position, successor }
 
 // The frames from `start` up to `end` played consecutive positions of the song, from `position` on.
 pub data Pass { start: Size, end: Size, position: Int }
+  where start <= end and -max_position <= position <= max_position + start
 
 // Returns the part of a pass that isn't before frame `start`.
 fn Pass.since(self, start: Int) -> Pass {
@@ -14,6 +15,12 @@ fn Pass.since(self, start: Int) -> Pass {
 
   if start <= @start { return self }
   Pass { start, end: @end, position: @position + (start - @start) }
+}
+
+// Each frame of the pass did play the position that the pass gives it.
+pub spec fn is_placed(pass: Pass, song: [Int?]) -> Bool {
+  pass.end <= song.size
+    and every frame in pass.start..pass.end { song[frame] == pass.position + frame - pass.start }
 }
 
 pub type Timeline {
@@ -31,7 +38,15 @@ pub type Timeline {
 
   // The pass that can still grow. It always ends at the present, and may be empty.
   current: Pass = Pass { start: 0, end: 0, position: 0 },
+
+  // For each frame so far, the position that it played, or none if the song was stopped.
+  pub readonly song: ProofOnly<List<Int?>> = proof_only([]),
 }
+  claim @song.size == @current.end
+  claim -max_position <= @playhead.position <= max_position + @current.end
+  claim every pass in @recorded { is_placed(pass, @song) }
+  claim every pass in @recent { is_placed(pass, @song) }
+  claim is_placed(@current, @song)
 
 pub fn Timeline.new(reach_back: Size) -> Timeline { Timeline { reach_back } }
 
@@ -46,7 +61,7 @@ pub fn Timeline.stop(edit self) {
 
   // A Record that comes after Stop is meant for what's played next.
   @recent.clear()
-  @current = @current.since(@now())
+  @current = @current.since(@current.end)
 }
 
 pub fn Timeline.jump(edit self, position: Position) { @playhead.position = position }
@@ -56,12 +71,9 @@ pub fn Timeline.set_loop(edit self, region: Loop?) { @playhead.region = region }
 pub fn Timeline.record(edit self) {
   if @is_recording { return }
 
-  start = @now() - @reach_back
-  while @recent.pop_front() is some(pass) {
-    if start < pass.end { @recorded.push_back(pass.since(start)) }
-  }
-
-  @current = @current.since(start)
+  @forget_out_of_reach()
+  for pass in @recent { @recorded.push_back(pass) }
+  @recent.clear()
   @is_recording = true
 }
 
@@ -72,20 +84,62 @@ pub fn Timeline.stop_recording(edit self) {
 }
 
 pub fn Timeline.advance(edit self, frames: Size) {
+  require @now() + frames <= 1 << 56
+  claim @now() == old @now() + frames and old @song == @song[..old @now()]
+  claim @is_playing == old @is_playing and @playhead.region == old @playhead.region
+
+  // The song goes on from the playhead, one position for each frame, and around the loop.
+  claim if @is_playing {
+    follows(@song, old @now(), old @playhead.position, @playhead)
+  } else {
+    @playhead == old @playhead and every frame in old @now()..@now() { @song[frame] is none }
+  }
+
   end = @now() + frames
   if not @is_playing {
     @current = Pass { start: end, end, position: @playhead.position }
+    @song = proof_only(@song + range_list(0, frames).map(_ => none))
     return
   }
 
   while @now() < end {
+    invariant old @now() <= @now() <= end and old @song == @song[..old @now()]
+    invariant @is_playing and @playhead.region == old @playhead.region
+    invariant follows(@song, old @now(), old @playhead.position, @playhead)
+    decreases end - @now()
+
     // A pass only ends once a frame is played out of order, so a jump that goes nowhere cuts
     // nothing.
     if @playhead.position != @current.position + (@current.end - @current.start) { @end_pass() }
-    @current.end += @playhead.advance(end - @now())
+    @grow_pass(end - @now())
   }
 
-  while @recent.first() is some(pass) and pass.end <= end - @reach_back { @recent.pop_front() }
+  if not @is_recording { @forget_out_of_reach() }
+}
+
+// From frame `start` on, the song began at `position` and went in order to where the playhead is.
+pub spec fn follows(song: [Int?], start: Size, position: Int, playhead: Playhead) -> Bool {
+  position_at(song, start, playhead) == position and every frame in start..song.size {
+    song[frame] is some(played)
+      and position_at(song, frame + 1, playhead) == successor(played, playhead.region)
+  }
+}
+
+spec fn position_at(song: [Int?], frame: Int, playhead: Playhead) -> Int? {
+  if 0 <= frame < song.size { song[frame] } else { playhead.position }
+}
+
+// Plays up to `frames` frames, as far as the end of the loop.
+fn Timeline.grow_pass(edit self, frames: Size) {
+  require frames > 0, @now() + frames <= 1 << 56
+  proved require @playhead.position == @current.position + (@current.end - @current.start)
+  claim old @now() < @now() <= old @now() + frames and old @song == @song[..old @now()]
+  claim follows(@song, old @now(), old @playhead.position, @playhead)
+
+  spec first = @playhead.position
+  played = @playhead.advance(frames)
+  @current.end += played
+  @song = proof_only(@song + range_list(first, first + played).map(position => some(position)))
 }
 
 fn Timeline.end_pass(edit self) {
@@ -93,11 +147,20 @@ fn Timeline.end_pass(edit self) {
     if @is_recording { @recorded.push_back(@current) } else { @recent.push_back(@current) }
   }
 
-  @current = Pass { start: @now(), end: @now(), position: @playhead.position }
+  @current = Pass { start: @current.end, end: @current.end, position: @playhead.position }
+}
+
+fn Timeline.forget_out_of_reach(edit self) {
+  start = @now() - @reach_back
+  while @recent.first() is some(pass) and pass.end <= start { @recent.pop_front() }
+  if @recent.first() is some(pass) { @recent.set(0, pass.since(start)) }
+  @current = @current.since(start)
 }
 
 // Returns the oldest recorded pass that hasn't been removed, even if it's still growing.
 pub fn Timeline.first(self) -> Pass? {
+  claim if result is some(pass) { is_placed(pass, @song) }
+
   if @recorded.first() is some(pass) { return pass }
   if @is_recording and @current.start < @current.end { @current } else { none }
 }
