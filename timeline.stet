@@ -23,6 +23,16 @@ pub spec fn is_placed(pass: Pass, song: [Int?]) -> Bool {
     and every frame in pass.start..pass.end { song[frame] == pass.position + frame - pass.start }
 }
 
+// Each frame from `start` up to `end` is marked with `value`.
+pub spec fn all_are(marks: [Bool], start: Int, end: Int, value: Bool) -> Bool {
+  0 <= start <= end <= marks.size and every frame in start..end { marks[frame] == value }
+}
+
+// Returns where the pass before number `index` ends, which for the first is `start`.
+spec fn end_before(passes: [Pass], index: Int, start: Int) -> Int {
+  if 0 < index <= passes.size { passes[index - 1].end } else { start }
+}
+
 pub type Timeline {
   // How many frames before its press a Record takes effect.
   pub readonly reach_back: Size,
@@ -41,14 +51,64 @@ pub type Timeline {
 
   // For each frame so far, the position that it played, or none if the song was stopped.
   pub readonly song: ProofOnly<List<Int?>> = proof_only([]),
+
+  // For each frame so far, whether the musician wants it recorded. The events' claims define this.
+  pub readonly wanted: ProofOnly<List<Bool>> = proof_only([]),
+
+  // The frame at which the song was last started, or the present if it's stopped.
+  pub readonly playing_since: ProofOnly<Size> = proof_only(0),
+
+  // The end of the last pass that was removed.
+  pub readonly removed_until: ProofOnly<Size> = proof_only(0),
+
+  // Where `recent` starts, or `current` if that's empty.
+  recent_start: ProofOnly<Size> = proof_only(0),
 }
-  claim @song.size == @current.end
+  claim @song.size == @current.end and @wanted.size == @current.end
   claim -max_position <= @playhead.position <= max_position + @current.end
   claim every pass in @recorded { is_placed(pass, @song) }
   claim every pass in @recent { is_placed(pass, @song) }
   claim is_placed(@current, @song)
 
-pub fn Timeline.new(reach_back: Size) -> Timeline { Timeline { reach_back } }
+  // The recorded passes are in order, and hold exactly the wanted frames that are left.
+  claim every index, pass in @recorded {
+    pass.start < pass.end <= @recent_start
+      and all_are(@wanted, end_before(@recorded.items(), index, @removed_until), pass.start, false)
+      and all_are(@wanted, pass.start, pass.end, true)
+  }
+
+  claim all_are(
+    @wanted,
+    end_before(@recorded.items(), @recorded.size, @removed_until),
+    @recent_start,
+    false,
+  )
+
+  claim all_are(@wanted, @recent_start, @current.end, @is_recording)
+
+  // The recent passes lead up to the current one without a gap.
+  claim every index, pass in @recent {
+    pass.start == end_before(@recent.items(), index, @recent_start)
+      and @recent_start <= pass.start < pass.end <= @current.start
+  }
+
+  claim @current.start == end_before(@recent.items(), @recent.size, @recent_start)
+  claim if @is_recording { @recent.is_empty() }
+
+  // They hold all that a late Record could add.
+  claim @playing_since <= @recent_start
+  claim if not @is_playing { @playing_since == @current.end }
+
+  claim every frame in max(@playing_since, @current.end - @reach_back)..@recent_start {
+    @wanted[frame]
+  }
+
+pub fn Timeline.new(reach_back: Size) -> Timeline {
+  claim result.now() == 0 and result.reach_back == reach_back
+  claim not result.is_playing and not result.is_recording
+
+  Timeline { reach_back }
+}
 
 // Returns how many frames have gone by, whether or not the song was playing.
 pub fn Timeline.now(self) -> Size { @current.end }
@@ -56,12 +116,17 @@ pub fn Timeline.now(self) -> Size { @current.end }
 pub fn Timeline.play(edit self) { @is_playing = true }
 
 pub fn Timeline.stop(edit self) {
+  claim not @is_playing and not @is_recording and @playhead == old @playhead
+  claim @wanted == old @wanted and @song == old @song
+
   @stop_recording()
   @is_playing = false
 
   // A Record that comes after Stop is meant for what's played next.
   @recent.clear()
   @current = @current.since(@current.end)
+  @recent_start = proof_only(@current.end)
+  @playing_since = proof_only(@current.end)
 }
 
 pub fn Timeline.jump(edit self, position: Position) { @playhead.position = position }
@@ -69,15 +134,37 @@ pub fn Timeline.jump(edit self, position: Position) { @playhead.position = posit
 pub fn Timeline.set_loop(edit self, region: Loop?) { @playhead.region = region }
 
 pub fn Timeline.record(edit self) {
+  claim @is_recording and @song == old @song
+
+  // It adds the last `reach_back` frames, apart from any before Play.
+  spec start = old max(@playing_since, @now() - @reach_back)
+
+  claim every frame in 0..@now() { @wanted[frame] == (old @wanted[frame] or frame >= start) }
+
   if @is_recording { return }
 
   @forget_out_of_reach()
-  for pass in @recent { @recorded.push_back(pass) }
-  @recent.clear()
+  move_all(edit @recent, edit @recorded)
   @is_recording = true
+  @wanted = proof_only(@wanted[..@recent_start] + repeated(true, @current.end - @recent_start))
+  @recent_start = proof_only(@current.start)
 }
 
+fn move_all(edit source: Deque<Pass>, edit target: Deque<Pass>) {
+  claim source.is_empty() and target.items() == (old target).items() + (old source).items()
+
+  while source.pop_front() is some(pass) {
+    invariant target.items() + source.items() == (old target).items() + (old source).items()
+
+    target.push_back(pass)
+  }
+}
+
+spec fn repeated(mark: Bool, count: Int) -> [Bool] { range_list(0, count).map(_ => mark) }
+
 pub fn Timeline.stop_recording(edit self) {
+  claim not @is_recording and @wanted == old @wanted and @song == old @song
+
   if not @is_recording { return }
   @end_pass()
   @is_recording = false
@@ -87,6 +174,10 @@ pub fn Timeline.advance(edit self, frames: Size) {
   require @now() + frames <= 1 << 56
   claim @now() == old @now() + frames and old @song == @song[..old @now()]
   claim @is_playing == old @is_playing and @playhead.region == old @playhead.region
+
+  // The new frames are wanted if the song is playing and being recorded.
+  claim old @wanted == @wanted[..old @now()] and @is_recording == old @is_recording
+  claim all_are(@wanted, old @now(), @now(), @is_playing and @is_recording)
 
   // The song goes on from the playhead, one position for each frame, and around the loop.
   claim if @is_playing {
@@ -99,6 +190,9 @@ pub fn Timeline.advance(edit self, frames: Size) {
   if not @is_playing {
     @current = Pass { start: end, end, position: @playhead.position }
     @song = proof_only(@song + range_list(0, frames).map(_ => none))
+    @wanted = proof_only(@wanted + repeated(false, frames))
+    @recent_start = proof_only(end)
+    @playing_since = proof_only(end)
     return
   }
 
@@ -106,6 +200,8 @@ pub fn Timeline.advance(edit self, frames: Size) {
     invariant old @now() <= @now() <= end and old @song == @song[..old @now()]
     invariant @is_playing and @playhead.region == old @playhead.region
     invariant follows(@song, old @now(), old @playhead.position, @playhead)
+    invariant old @wanted == @wanted[..old @now()] and @is_recording == old @is_recording
+    invariant all_are(@wanted, old @now(), @now(), @is_recording)
     decreases end - @now()
 
     // A pass only ends once a frame is played out of order, so a jump that goes nowhere cuts
@@ -132,6 +228,7 @@ spec fn position_at(song: [Int?], frame: Int, playhead: Playhead) -> Int? {
 // Plays up to `frames` frames, as far as the end of the loop.
 fn Timeline.grow_pass(edit self, frames: Size) {
   require frames > 0, @now() + frames <= 1 << 56
+  proved require @is_playing
   proved require @playhead.position == @current.position + (@current.end - @current.start)
   claim old @now() < @now() <= old @now() + frames and old @song == @song[..old @now()]
   claim follows(@song, old @now(), old @playhead.position, @playhead)
@@ -140,6 +237,7 @@ fn Timeline.grow_pass(edit self, frames: Size) {
   played = @playhead.advance(frames)
   @current.end += played
   @song = proof_only(@song + range_list(first, first + played).map(position => some(position)))
+  @wanted = proof_only(@wanted + repeated(@is_recording, played))
 }
 
 fn Timeline.end_pass(edit self) {
@@ -148,18 +246,36 @@ fn Timeline.end_pass(edit self) {
   }
 
   @current = Pass { start: @current.end, end: @current.end, position: @playhead.position }
+  @recent_start = proof_only(if @is_recording { @current.end } else { @recent_start })
 }
 
 fn Timeline.forget_out_of_reach(edit self) {
+  proved require not @is_recording
+  claim @recent_start >= @now() - @reach_back
+
   start = @now() - @reach_back
-  while @recent.first() is some(pass) and pass.end <= start { @recent.pop_front() }
+  while @recent.first() is some(pass) and pass.end <= start {
+    @recent.pop_front()
+    @recent_start = proof_only(pass.end)
+  }
+
   if @recent.first() is some(pass) { @recent.set(0, pass.since(start)) }
   @current = @current.since(start)
+  @recent_start = proof_only(max(@recent_start, start))
 }
 
 // Returns the oldest recorded pass that hasn't been removed, even if it's still growing.
 pub fn Timeline.first(self) -> Pass? {
   claim if result is some(pass) { is_placed(pass, @song) }
+
+  // It starts at the first wanted frame that's left, and has no other kind.
+  claim if result is some(pass) {
+    pass.start < pass.end
+      and all_are(@wanted, @removed_until, pass.start, false)
+      and all_are(@wanted, pass.start, pass.end, true)
+  } else {
+    all_are(@wanted, @removed_until, @now(), false)
+  }
 
   if @recorded.first() is some(pass) { return pass }
   if @is_recording and @current.start < @current.end { @current } else { none }
@@ -170,5 +286,6 @@ pub fn Timeline.is_first_over(self) -> Bool { not @recorded.is_empty() }
 pub fn Timeline.remove_first(edit self) {
   require @is_first_over()
 
+  @removed_until = proof_only(@recorded[0].end)
   @recorded.pop_front()
 }
