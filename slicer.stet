@@ -4,6 +4,9 @@
 // is stopped, and reports each event between two pushes. After a push, it reads until it's given
 // `nothing`. A frame is one sample for each channel, and all times and lengths count frames.
 
+// A panic would end the recorder, and the take with it.
+must only panic explicitly
+
 import ./playhead { Loop, Position }
 import ./tape { Tape }
 import ./timeline { Pass, Timeline }
@@ -45,7 +48,7 @@ pub type Problem =
   | no_room
 
 // A pass whose audio is about to be read. Its first `lead_in` frames come before `position`.
-pub data Start { position: Int, lead_in: Int }
+pub data Start { position: Int, lead_in: Size }
 
 // A pass that's worth keeping. Its audio is `lead_in + frames + lead_out` frames long.
 pub data Take {
@@ -53,20 +56,20 @@ pub data Take {
   position: Int,
 
   // The length without the margins, which is never 0.
-  frames: Int,
+  frames: Size,
 
   // The margins. One is only shorter than `Settings.margin` where the input began or finished.
-  lead_in: Int,
-  lead_out: Int,
+  lead_in: Size,
+  lead_out: Size,
 
   // How many frames had been pushed before the first frame after the lead-in.
-  input_frame: Int,
+  input_frame: Size,
 }
 
 // Passes come one at a time and in order, each as `begin`, some `audio`, and then `keep` or `skip`.
 // `audio` says how many frames were put in the caller's buffer. `skip` says that the pass was
 // silent, and its audio can be deleted.
-pub type Output = nothing | begin(Start) | audio(Int) | keep(Take) | skip
+pub type Output = nothing | begin(Start) | audio(Size) | keep(Take) | skip
 
 pub type Slicer {
   settings: Settings,
@@ -83,15 +86,50 @@ pub type Slicer {
   backlog: Size = 0,
   is_finished: Bool = false,
 }
+  claim @settings.is_valid() and @timeline.reach_back == @settings.reach_back
+  claim @backlog <= @settings.max_backlog
+
+  // The tape and the timeline keep in step, and the tape still has all that's to be handed out.
+  claim @tape.written == @now() * @settings.channels
+  claim @tape.capacity() == (@settings.look_behind() + @settings.max_backlog) * @settings.channels
+  claim @can_read_all_since(@now() - @backlog - @settings.look_behind())
+
+  claim if @cursor is some(cursor) {
+    @timeline.first() is some(pass)
+      and pass.start + @settings.latency < @now()
+      and take_so_far(pass, @now(), @settings).audio_start() <= cursor
+      and cursor <= take_so_far(pass, @now(), @settings).audio_end()
+  }
+
+// No audio from before input frame `oldest` is still needed by a recorded pass.
+spec fn Slicer.can_read_all_since(self, oldest: Int) -> Bool {
+  pass = @timeline.first() else return true
+  shift = @settings.latency - @settings.margin
+  match @cursor {
+    none => oldest <= pass.start + shift
+    some(cursor) => oldest <= cursor and oldest <= pass.end + shift
+  }
+}
+
+fn Slicer.is_cutting(self, cut: Take) -> Bool {
+  @timeline.first() is some(pass)
+    and pass.start + @settings.latency < @now()
+    and cut == take_so_far(pass, @now(), @settings)
+}
+
+// Returns how many frames have been pushed.
+fn Slicer.now(self) -> Size { @timeline.now() }
 
 // Makes a slicer that's stopped at position 0, with no loop.
 export fn Slicer.new(settings: Settings) -> Slicer fails Problem {
+  claim succeeds == settings.is_valid()
+
   if not settings.is_valid() { fail :bad_settings }
 
   Slicer {
     settings,
     timeline: Timeline(settings.reach_back),
-    tape: Tape(settings.tape_frames() * settings.channels),
+    tape: Tape((settings.look_behind() + settings.max_backlog) * settings.channels),
   }
 }
 
@@ -104,8 +142,13 @@ fn Settings.is_valid(self) -> Bool {
     and 1 <= @max_backlog <= max_setting_frames
 }
 
-// A pass's lead-in is read after the lead-out of the one before, which ends two margins later.
-fn Settings.tape_frames(self) -> Size { @reach_back + 2 * @margin + @max_backlog }
+// Returns how much of the input may still be needed when all that's ready has been read. A pass's
+// lead-in is read after the lead-out of the one before, which ends two margins later.
+fn Settings.look_behind(self) -> Size {
+  require @is_valid()
+
+  @reach_back + 2 * @margin
+}
 
 // Returns the song position of the next frame to be played.
 export fn Slicer.position(self) -> Int { @timeline.playhead.position }
@@ -154,6 +197,8 @@ export fn Slicer.push(edit self, samples: [F32]) fails Problem {
   frames = samples.size / @settings.channels
   if @backlog + frames > @settings.max_backlog { fail :backlog_full }
 
+  if @tape.written + samples.size > 1 << 56 { panic("the session has had over 2^56 samples") }
+
   @tape.write(samples)
   @timeline.advance(frames)
   @backlog += frames
@@ -162,37 +207,60 @@ export fn Slicer.push(edit self, samples: [F32]) fails Problem {
 // Returns the next thing for the recorder to do. Audio is put at the start of `buffer`, which has
 // to have room for at least one frame.
 export fn Slicer.read(edit self, edit buffer: [F32]) -> Output fails Problem {
+  claim fails == (buffer.size < @settings.channels)
+  claim if fails { identical(self, old self) }
+
   if buffer.size < @settings.channels { fail :no_room }
 
-  now = @timeline.now()
   pass = @timeline.first() else return @catch_up()
-  if now <= pass.start + @settings.latency { return @catch_up() }
+  if @now() <= pass.start + @settings.latency { return @catch_up() }
 
-  cut = take_so_far(pass, now, @settings)
-  cursor = @cursor else {
-    @cursor = cut.input_frame - cut.lead_in
-    @has_sound = false
-    return :begin(Start { position: cut.position, lead_in: cut.lead_in })
-  }
+  cut = take_so_far(pass, @now(), @settings)
+  cursor = @cursor else return @begin_pass(cut)
+  if cursor < cut.audio_end() { return :audio(@copy_audio(cut, cursor, edit buffer)) }
+
+  has_all_arrived = @is_finished or pass.end + @settings.latency + @settings.margin <= @now()
+  if @timeline.is_first_over() and has_all_arrived { @end_pass(cut) } else { @catch_up() }
+}
+
+fn Slicer.catch_up(edit self) -> Output {
+  proved require @can_read_all_since(@now() - @settings.look_behind())
+
+  @backlog = 0
+  :nothing
+}
+
+fn Slicer.begin_pass(edit self, cut: Take) -> Output {
+  proved require @is_cutting(cut) and @cursor is none
+
+  @cursor = cut.audio_start()
+  @has_sound = false
+  :begin(Start { position: cut.position, lead_in: cut.lead_in })
+}
+
+// Copies as much of the take as fits in the buffer, and returns how many frames that is.
+fn Slicer.copy_audio(edit self, cut: Take, cursor: Size, edit buffer: [F32]) -> Size {
+  require @is_cutting(cut), @cursor == cursor, cursor < cut.audio_end()
+  require buffer.size >= @settings.channels
 
   channels = @settings.channels
-  frames = min(cut.input_frame + cut.frames + cut.lead_out - cursor, buffer.size / channels)
-  if frames > 0 {
-    @tape.read(cursor * channels, edit buffer[..frames * channels])
-    @cursor = cursor + frames
+  frames = min(cut.audio_end() - cursor, buffer.size / channels)
+  @tape.read(cursor * channels, edit buffer[..frames * channels])
+  @cursor = cursor + frames
 
-    // The margins belong to the neighboring passes, so their sound doesn't count.
-    first = max(cut.input_frame - cursor, 0)
-    end = min(cut.input_frame + cut.frames - cursor, frames)
-    if not @has_sound and first < end {
-      @has_sound = not is_silent(buffer[first * channels..end * channels], @settings.silence_level)
-    }
-
-    return :audio(frames)
+  // The margins belong to the neighboring passes, so their sound doesn't count.
+  first = max(cut.input_frame - cursor, 0)
+  end = min(cut.input_frame + cut.frames - cursor, frames)
+  if not @has_sound and first < end {
+    @has_sound = not is_silent(buffer[first * channels..end * channels], @settings.silence_level)
   }
 
-  has_all_arrived = @is_finished or pass.end + @settings.latency + @settings.margin <= now
-  if not (@timeline.is_first_over() and has_all_arrived) { return @catch_up() }
+  frames
+}
+
+fn Slicer.end_pass(edit self, cut: Take) -> Output {
+  require @timeline.is_first_over()
+  proved require @cursor is not none
 
   @timeline.remove_first()
   @cursor = none
@@ -204,13 +272,14 @@ fn is_silent(samples: [F32], level: F32) -> Bool {
   samples.all(sample => -level <= sample <= level)
 }
 
-fn Slicer.catch_up(edit self) -> Output {
-  @backlog = 0
-  :nothing
-}
+// The input frames that a take's audio covers, with its margins.
+fn Take.audio_start(self) -> Int { @input_frame - @lead_in }
+fn Take.audio_end(self) -> Int { @input_frame + @frames + @lead_out }
 
 // Returns as much of a pass's take as the first `now` frames of input hold.
 fn take_so_far(pass: Pass, now: Size, settings: Settings) -> Take {
+  require settings.is_valid(), pass.start + settings.latency < now
+
   start = pass.start + settings.latency
   end = min(pass.end + settings.latency, now)
 

@@ -179,6 +179,8 @@ pub fn Timeline.advance(edit self, frames: Size) {
   claim old @wanted == @wanted[..old @now()] and @is_recording == old @is_recording
   claim all_are(@wanted, old @now(), @now(), @is_playing and @is_recording)
 
+  claim (old self).leads_to(self)
+
   // The song goes on from the playhead, one position for each frame, and around the loop.
   claim if @is_playing {
     follows(@song, old @now(), old @playhead.position, @playhead)
@@ -202,6 +204,7 @@ pub fn Timeline.advance(edit self, frames: Size) {
     invariant follows(@song, old @now(), old @playhead.position, @playhead)
     invariant old @wanted == @wanted[..old @now()] and @is_recording == old @is_recording
     invariant all_are(@wanted, old @now(), @now(), @is_recording)
+    invariant (old self).leads_to(self)
     decreases end - @now()
 
     // A pass only ends once a frame is played out of order, so a jump that goes nowhere cuts
@@ -211,6 +214,21 @@ pub fn Timeline.advance(edit self, frames: Size) {
   }
 
   if not @is_recording { @forget_out_of_reach() }
+}
+
+// The first pass is still first in `later`, and has only grown if it ended at the present. If there
+// was none, a first pass in `later` is a new one.
+pub spec fn Timeline.leads_to(self, later: Timeline) -> Bool {
+  pass = @first()
+    else return if later.first() is some(fresh) { fresh.start >= @now() } else { true }
+  later.first() is some(grown)
+    and grown.start == pass.start
+    and grown.position == pass.position
+    and if @is_first_over() {
+      later.is_first_over() and grown == pass
+    } else {
+      pass.end <= grown.end
+    }
 }
 
 // From frame `start` on, the song began at `position` and went in order to where the playhead is.
