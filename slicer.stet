@@ -9,7 +9,7 @@ must only panic explicitly
 
 import ./playhead { Loop, Position }
 import ./tape { Tape }
-import ./timeline { Pass, Timeline }
+import ./timeline { Pass, Timeline, all_are, follows }
 
 pub data Settings {
   // How many interleaved samples make a frame.
@@ -85,6 +85,9 @@ pub type Slicer {
   // The frames that were pushed since `read` last gave `nothing`.
   backlog: Size = 0,
   is_finished: Bool = false,
+
+  // The audio that was handed out since the last `begin`, as the recorder's file has it.
+  file: ProofOnly<List<F32>> = proof_only([]),
 }
   claim @settings.is_valid() and @timeline.reach_back == @settings.reach_back
   claim @backlog <= @settings.max_backlog
@@ -97,9 +100,27 @@ pub type Slicer {
   claim if @cursor is some(cursor) {
     @timeline.first() is some(pass)
       and pass.start + @settings.latency < @now()
-      and take_so_far(pass, @now(), @settings).audio_start() <= cursor
-      and cursor <= take_so_far(pass, @now(), @settings).audio_end()
+      and @has_handed_out(take_so_far(pass, @now(), @settings), cursor)
   }
+
+  claim if @is_finished { @timeline.playing_since == @now() }
+
+// The file has the take's audio up to `cursor`, and `has_sound` is right about that much of it.
+spec fn Slicer.has_handed_out(self, cut: Take, cursor: Int) -> Bool {
+  listened_until = max(cut.input_frame, min(cursor, cut.input_frame + cut.frames))
+  cut.audio_start() <= cursor <= cut.audio_end()
+    and identical(@file, @input(cut.audio_start(), cursor))
+    and @has_sound != is_silence(@input(cut.input_frame, listened_until), @settings.silence_level)
+}
+
+// Returns the samples that were pushed for the input frames from `start` up to `end`.
+spec fn Slicer.input(self, start: Int, end: Int) -> [F32] {
+  @tape.input[start * @settings.channels..end * @settings.channels]
+}
+
+spec fn is_silence(samples: [F32], level: F32) -> Bool {
+  every sample in samples { -level <= sample <= level }
+}
 
 // No audio from before input frame `oldest` is still needed by a recorded pass.
 spec fn Slicer.can_read_all_since(self, oldest: Int) -> Bool {
@@ -210,6 +231,31 @@ export fn Slicer.read(edit self, edit buffer: [F32]) -> Output fails Problem {
   claim fails == (buffer.size < @settings.channels)
   claim if fails { identical(self, old self) }
 
+  // The recorder's file is what it's been given since `begin`.
+  claim if succeeds {
+    match result {
+      :begin(_) => old @cursor is none and @file.is_empty()
+      :audio(frames) =>
+        frames > 0 and identical(@file, old @file + buffer[..frames * @settings.channels])
+      :nothing | :keep(_) | :skip => identical(@file, old @file)
+    }
+  }
+
+  // Unaltered: a take's file is the input, sample for sample.
+  claim if succeeds and result is :keep(cut) {
+    identical(
+      @file,
+      @input(cut.input_frame - cut.lead_in, cut.input_frame + cut.frames + cut.lead_out),
+    )
+  }
+
+  // In place: each frame of a take is at the position that was played `latency` frames earlier.
+  claim if succeeds and result is :keep(cut) {
+    every offset in 0..cut.frames {
+      @timeline.song[cut.input_frame + offset - @settings.latency] == cut.position + offset
+    }
+  }
+
   if buffer.size < @settings.channels { fail :no_room }
 
   pass = @timeline.first() else return @catch_up()
@@ -235,6 +281,7 @@ fn Slicer.begin_pass(edit self, cut: Take) -> Output {
 
   @cursor = cut.audio_start()
   @has_sound = false
+  @file = proof_only([])
   :begin(Start { position: cut.position, lead_in: cut.lead_in })
 }
 
@@ -247,15 +294,42 @@ fn Slicer.copy_audio(edit self, cut: Take, cursor: Size, edit buffer: [F32]) -> 
   frames = min(cut.audio_end() - cursor, buffer.size / channels)
   @tape.read(cursor * channels, edit buffer[..frames * channels])
   @cursor = cursor + frames
+  @file = proof_only(@file + buffer[..frames * channels])
 
   // The margins belong to the neighboring passes, so their sound doesn't count.
   first = max(cut.input_frame - cursor, 0)
   end = min(cut.input_frame + cut.frames - cursor, frames)
   if not @has_sound and first < end {
+    spec heard = (cursor + first) * channels
+    spec heard_end = (cursor + end) * channels
+    prove identical(buffer[first * channels..end * channels], @tape.input[heard..heard_end])
     @has_sound = not is_silent(buffer[first * channels..end * channels], @settings.silence_level)
   }
 
+  prove if first < end {
+    cut.input_frame * channels
+      <= (cursor + first) * channels
+      <= (cursor + end) * channels
+      <= @tape.input.size
+  }
+
+  proof if first < end {
+    silence_splits(
+      @tape.input,
+      cut.input_frame * channels,
+      (cursor + first) * channels,
+      (cursor + end) * channels,
+      @settings.silence_level,
+    )
+  }
+
   frames
+}
+
+proof fn silence_splits(samples: [F32], start: Int, middle: Int, end: Int, level: F32) {
+  require 0 <= start <= middle <= end <= samples.size
+  claim is_silence(samples[start..end], level)
+    == (is_silence(samples[start..middle], level) and is_silence(samples[middle..end], level))
 }
 
 fn Slicer.end_pass(edit self, cut: Take) -> Output {
@@ -269,6 +343,8 @@ fn Slicer.end_pass(edit self, cut: Take) -> Output {
 
 // A NaN isn't silence, so a pass is kept if there's any doubt about it.
 fn is_silent(samples: [F32], level: F32) -> Bool {
+  claim result == is_silence(samples, level)
+
   samples.all(sample => -level <= sample <= level)
 }
 
