@@ -256,6 +256,51 @@ export fn Slicer.read(edit self, edit buffer: [F32]) -> Output fails Problem {
     }
   }
 
+  // Nothing lost or shared: a verdict covers the next wanted frames, and only a verdict moves on.
+  spec done = old @timeline.removed_until
+  spec latency = old @settings.latency
+
+  claim if succeeds {
+    match result {
+      :keep(cut) =>
+        @has_settled(done, cut.input_frame - latency, cut.input_frame + cut.frames - latency)
+      :skip => (old @timeline).first() is some(pass)
+        and @has_settled(done, pass.start, min(pass.end, @now() - latency))
+      :nothing | :begin(_) | :audio(_) => @timeline.removed_until == done
+    }
+  }
+
+  // A pass is skipped exactly when it's silent outside its margins.
+  claim if succeeds and result is :keep(cut) {
+    not is_silence(@input(cut.input_frame, cut.input_frame + cut.frames), @settings.silence_level)
+  }
+
+  claim if succeeds and result is :skip {
+    every frame in done..min(@timeline.removed_until, @now() - latency) {
+      if @timeline.wanted[frame] {
+        is_silence(@input(frame + latency, frame + latency + 1), @settings.silence_level)
+      }
+    }
+  }
+
+  // A margin is whole, unless the input began or finished there.
+  claim if succeeds and result is :keep(cut) {
+    cut.lead_in == min(@settings.margin, cut.input_frame)
+      and if @is_finished {
+        cut.lead_out == min(@settings.margin, @now() - cut.input_frame - cut.frames)
+      } else {
+        cut.lead_out == @settings.margin
+      }
+  }
+
+  // Stopping keeps what was played: by `nothing`, every wanted frame that arrived has its verdict.
+  claim if succeeds and result is :nothing and @has_run_out() {
+    every frame in done..@now() - latency { not @timeline.wanted[frame] }
+  }
+
+  claim if succeeds and result is :nothing { @backlog == 0 }
+  claim @has_same_history(old self) and @timeline.wanted == old @timeline.wanted
+
   if buffer.size < @settings.channels { fail :no_room }
 
   pass = @timeline.first() else return @catch_up()
@@ -267,6 +312,27 @@ export fn Slicer.read(edit self, edit buffer: [F32]) -> Output fails Problem {
 
   has_all_arrived = @is_finished or pass.end + @settings.latency + @settings.margin <= @now()
   if @timeline.is_first_over() and has_all_arrived { @end_pass(cut) } else { @catch_up() }
+}
+
+// The frames from `start` up to `end` were the first wanted ones since `done`, and what's left to
+// hand out begins after them. It only begins later if the input finished before the rest arrived.
+spec fn Slicer.has_settled(self, done: Int, start: Int, end: Int) -> Bool {
+  start < end
+    and all_are(@timeline.wanted, done, start, false)
+    and all_are(@timeline.wanted, start, end, true)
+    and (@timeline.removed_until == end
+      or (@is_finished and end + @settings.latency == @now() and end < @timeline.removed_until))
+}
+
+// The input has finished, or has gone on for `latency + margin` frames since recording ended.
+spec fn Slicer.has_run_out(self) -> Bool {
+  start = max(0, @now() - @settings.latency - @settings.margin)
+  is_rolling = @timeline.is_playing and @timeline.is_recording
+  @is_finished or (not is_rolling and all_are(@timeline.wanted, start, @now(), false))
+}
+
+spec fn Slicer.has_same_history(self, earlier: Slicer) -> Bool {
+  identical(@tape.input, earlier.tape.input) and @timeline.song == earlier.timeline.song
 }
 
 fn Slicer.catch_up(edit self) -> Output {
