@@ -105,6 +105,23 @@ pub type Slicer {
 
   claim if @is_finished { @timeline.playing_since == @now() }
 
+  // Each part of the history is only changed by the calls whose claims say how.
+  claim every pub method { identical(@settings, old @settings) }
+
+  claim every pub method except [push] {
+    identical(@tape.input, old @tape.input) and @timeline.song == old @timeline.song
+  }
+
+  claim every pub method except [push, record] { @timeline.wanted == old @timeline.wanted }
+
+  claim every pub method except [read] {
+    identical(@file, old @file) and @timeline.removed_until == old @timeline.removed_until
+  }
+
+  claim every pub method except [push, stop, finish] {
+    @timeline.playing_since == old @timeline.playing_since
+  }
+
 // The file has the take's audio up to `cursor`, and `has_sound` is right about that much of it.
 spec fn Slicer.has_handed_out(self, cut: Take, cursor: Int) -> Bool {
   listened_until = max(cut.input_frame, min(cursor, cut.input_frame + cut.frames))
@@ -198,7 +215,16 @@ export fn Slicer.clear_loop(edit self) { @timeline.set_loop(none) }
 
 // Starts recording, from `reach_back` frames ago. It doesn't reach to before Play, or into what's
 // already recorded. If the song is stopped, the first take begins at Play.
-export fn Slicer.record(edit self) { @timeline.record() }
+export fn Slicer.record(edit self) {
+  spec start = old max(@timeline.playing_since, @now() - @settings.reach_back)
+
+  claim @timeline.is_recording
+  claim every frame in 0..@now() {
+    @timeline.wanted[frame] == (old @timeline.wanted[frame] or frame >= start)
+  }
+
+  @timeline.record()
+}
 
 // Ends the recording, and lets the song play on.
 export fn Slicer.stop_recording(edit self) { @timeline.stop_recording() }
@@ -212,6 +238,27 @@ export fn Slicer.finish(edit self) {
 
 // Adds the next frames of input, and moves the song on by as many if it's playing.
 export fn Slicer.push(edit self, samples: [F32]) fails Problem {
+  spec before = old @timeline
+
+  claim succeeds
+    == (not old @is_finished
+      and samples.size % @settings.channels == 0
+      and samples.size <= (@settings.max_backlog - old @backlog) * @settings.channels)
+
+  claim if fails { identical(self, old self) }
+  claim if succeeds { identical(@tape.input, old @tape.input + samples) }
+
+  // The past stays as it was, and the new frames follow the transport.
+  claim before.song == @timeline.song[..before.now()]
+    and before.wanted == @timeline.wanted[..before.now()]
+  claim all_are(@timeline.wanted, before.now(), @now(), before.is_playing and before.is_recording)
+
+  claim if before.is_playing {
+    follows(@timeline.song, before.now(), before.playhead.position, @timeline.playhead)
+      and @timeline.playhead.region == before.playhead.region
+      and @timeline.playing_since == before.playing_since
+  }
+
   if @is_finished { fail :finished }
   if samples.size % @settings.channels != 0 { fail :partial_frame }
 
@@ -299,7 +346,6 @@ export fn Slicer.read(edit self, edit buffer: [F32]) -> Output fails Problem {
   }
 
   claim if succeeds and result is :nothing { @backlog == 0 }
-  claim @has_same_history(old self) and @timeline.wanted == old @timeline.wanted
 
   if buffer.size < @settings.channels { fail :no_room }
 
@@ -329,10 +375,6 @@ spec fn Slicer.has_run_out(self) -> Bool {
   start = max(0, @now() - @settings.latency - @settings.margin)
   is_rolling = @timeline.is_playing and @timeline.is_recording
   @is_finished or (not is_rolling and all_are(@timeline.wanted, start, @now(), false))
-}
-
-spec fn Slicer.has_same_history(self, earlier: Slicer) -> Bool {
-  identical(@tape.input, earlier.tape.input) and @timeline.song == earlier.timeline.song
 }
 
 fn Slicer.catch_up(edit self) -> Output {
