@@ -7,6 +7,8 @@
 // A panic would end the recorder, and the take with it.
 must only panic explicitly
 
+part proofs/slicer
+
 import ./playhead { Loop, Position }
 import ./tape { Tape }
 import ./timeline { Pass, Timeline, all_are, follows }
@@ -122,14 +124,6 @@ pub type Slicer {
     @timeline.playing_since == old @timeline.playing_since
   }
 
-// The file has the take's audio up to `cursor`, and `has_sound` is right about that much of it.
-spec fn Slicer.has_handed_out(self, cut: Take, cursor: Int) -> Bool {
-  listened_until = max(cut.input_frame, min(cursor, cut.input_frame + cut.frames))
-  cut.audio_start() <= cursor <= cut.audio_end()
-    and identical(@file, @input(cut.audio_start(), cursor))
-    and @has_sound != is_silence(@input(cut.input_frame, listened_until), @settings.silence_level)
-}
-
 // Returns the samples that were pushed for the input frames from `start` up to `end`.
 spec fn Slicer.input(self, start: Int, end: Int) -> [F32] {
   @tape.input[start * @settings.channels..end * @settings.channels]
@@ -139,16 +133,7 @@ spec fn is_silence(samples: [F32], level: F32) -> Bool {
   every sample in samples { -level <= sample <= level }
 }
 
-// No audio from before input frame `oldest` is still needed by a recorded pass.
-spec fn Slicer.can_read_all_since(self, oldest: Int) -> Bool {
-  pass = @timeline.first() else return true
-  shift = @settings.latency - @settings.margin
-  match @cursor {
-    none => oldest <= pass.start + shift
-    some(cursor) => oldest <= cursor and oldest <= pass.end + shift
-  }
-}
-
+// Says whether `cut` is the take of the timeline's first pass, as far as it has arrived.
 fn Slicer.is_cutting(self, cut: Take) -> Bool {
   @timeline.first() is some(pass)
     and pass.start + @settings.latency < @now()
@@ -405,39 +390,18 @@ fn Slicer.copy_audio(edit self, cut: Take, cursor: Size, edit buffer: [F32]) -> 
   @file = proof_only(@file + buffer[..frames * channels])
 
   // The margins belong to the neighboring passes, so their sound doesn't count.
+  level = @settings.silence_level
   first = max(cut.input_frame - cursor, 0)
   end = min(cut.input_frame + cut.frames - cursor, frames)
   if not @has_sound and first < end {
     spec heard = (cursor + first) * channels
     spec heard_end = (cursor + end) * channels
     prove identical(buffer[first * channels..end * channels], @tape.input[heard..heard_end])
-    @has_sound = not is_silent(buffer[first * channels..end * channels], @settings.silence_level)
-  }
-
-  prove if first < end {
-    cut.input_frame * channels
-      <= (cursor + first) * channels
-      <= (cursor + end) * channels
-      <= @tape.input.size
-  }
-
-  proof if first < end {
-    silence_splits(
-      @tape.input,
-      cut.input_frame * channels,
-      (cursor + first) * channels,
-      (cursor + end) * channels,
-      @settings.silence_level,
-    )
+    proof silence_splits(@tape.input, cut.input_frame * channels, heard, heard_end, level)
+    @has_sound = not is_silent(buffer[first * channels..end * channels], level)
   }
 
   frames
-}
-
-proof fn silence_splits(samples: [F32], start: Int, middle: Int, end: Int, level: F32) {
-  require 0 <= start <= middle <= end <= samples.size
-  claim is_silence(samples[start..end], level)
-    == (is_silence(samples[start..middle], level) and is_silence(samples[middle..end], level))
 }
 
 fn Slicer.end_pass(edit self, cut: Take) -> Output {

@@ -1,0 +1,27 @@
+// The terms and the lemma that only the slicer's own proofs use.
+
+part of slicer
+
+// The file has the take's audio up to `cursor`, and `has_sound` is right about that much of it.
+spec fn Slicer.has_handed_out(self, cut: Take, cursor: Int) -> Bool {
+  listened_until = max(cut.input_frame, min(cursor, cut.input_frame + cut.frames))
+  cut.audio_start() <= cursor <= cut.audio_end()
+    and identical(@file, @input(cut.audio_start(), cursor))
+    and @has_sound != is_silence(@input(cut.input_frame, listened_until), @settings.silence_level)
+}
+
+// No audio from before input frame `oldest` is still needed by a recorded pass.
+spec fn Slicer.can_read_all_since(self, oldest: Int) -> Bool {
+  pass = @timeline.first() else return true
+  shift = @settings.latency - @settings.margin
+  match @cursor {
+    none => oldest <= pass.start + shift
+    some(cursor) => oldest <= cursor and oldest <= pass.end + shift
+  }
+}
+
+proof fn silence_splits(samples: [F32], start: Int, middle: Int, end: Int, level: F32) {
+  require 0 <= start <= middle <= end <= samples.size
+  claim is_silence(samples[start..end], level)
+    == (is_silence(samples[start..middle], level) and is_silence(samples[middle..end], level))
+}
