@@ -26,3 +26,6 @@ END
 [ "$(ls dist/test-takes | wc -l)" -eq 3 ]
 [ "$(od -An -t x4 -j $((44 + 479 * 4)) -N 8 dist/test-takes/take-1.wav | tr -d ' ')" = 000000003f000000 ]
 [ "$(wc -c < dist/test-takes/take-3.wav)" -eq $((44 + 96960 * 4)) ]
+
+compile long_sessions
+dist/long_sessions

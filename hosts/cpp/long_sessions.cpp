@@ -1,0 +1,102 @@
+// Runs sessions of real size through the built library, checks every sample, and prints the times.
+#include <algorithm>
+#include <chrono>
+#include <cstdio>
+#include <cstdlib>
+#include <cstring>
+
+#include "take_slicer.hpp"
+
+namespace {
+
+constexpr int64_t rate = 96000, channels = 8, block_frames = 512, latency = 1234;
+
+// The input repeats after this many frames. It's a prime, so audio that's out of place shows.
+constexpr int64_t period = 100003;
+
+void expect(bool is_true, const char *what) {
+  if (is_true) return;
+  std::fprintf(stderr, "failed: %s\n", what);
+  std::exit(1);
+}
+
+struct Session : takes::Sink {
+  Session(int64_t loop_frames, int64_t margin, bool is_silent)
+      : loop_frames(loop_frames), margin(margin), input(2 * period * channels) {
+    for (size_t i = 0; i < input.size(); i++) input[i] = is_silent ? 0 : 1 + i % (period * channels);
+  }
+
+  std::span<const float> input_at(int64_t frame, int64_t frames) const {
+    return std::span(input).subspan(frame % period * channels, frames * channels);
+  }
+
+  int64_t pass_start() const { return latency + (kept + skipped) * loop_frames; }
+
+  void begin(const takes::Start &start) override {
+    expect(start.position == 0 && start.lead_in == margin, "a pass begins at the top of the loop");
+    cursor = pass_start() - margin;
+  }
+
+  void audio(std::span<const float> samples) override {
+    auto played = input_at(cursor, samples.size() / channels);
+    expect(std::memcmp(samples.data(), played.data(), samples.size_bytes()) == 0, "audio is unaltered");
+    cursor += samples.size() / channels;
+  }
+
+  void keep(const takes::Take &take) override {
+    expect(take.input_frame == pass_start() && take.frames == loop_frames, "passes meet exactly");
+    kept++;
+    expect(cursor == pass_start() + margin, "a take has all of its audio");
+  }
+
+  void skip() override { skipped++; }
+
+  // Record is pressed as late as it can be, which is ten seconds after Play.
+  void run(const char *name, int64_t seconds) {
+    auto started = std::chrono::steady_clock::now();
+    takes::Slicer slicer({channels, latency, margin, 10 * rate, 0.001f, block_frames});
+    int64_t pushed = 0;
+    auto push_until = [&](int64_t end) {
+      while (pushed < end) {
+        int64_t frames = std::min(block_frames, end - pushed);
+        slicer.push(input_at(pushed, frames));
+        slicer.drain(*this);
+        pushed += frames;
+      }
+    };
+
+    slicer.set_loop(0, loop_frames);
+    slicer.play();
+    push_until(10 * rate);
+    slicer.record();
+    push_until(seconds * rate);
+    slicer.stop();
+    push_until(pushed + latency + margin);
+
+    std::chrono::duration<double> taken = std::chrono::steady_clock::now() - started;
+    std::printf("%s: %.2f s, %.0f times real time\n", name, taken.count(), seconds / taken.count());
+  }
+
+  int64_t loop_frames, margin, kept = 0, skipped = 0, cursor = 0;
+  std::vector<float> input;
+};
+
+}  // namespace
+
+int main() {
+  Session looped(8 * rate, 960, false);
+  looped.run("two hours of an eight-second loop", 7200);
+  expect(looped.kept == 900 && looped.skipped == 0, "every pass is kept");
+
+  Session concert(7 * 3600 * rate, 960, false);
+  concert.run("one take of seven hours, which is over 2^31 frames", 7 * 3600);
+  expect(concert.kept == 1 && concert.skipped == 0, "the take is kept");
+
+  Session silent(8 * rate, 960, true);
+  silent.run("ten minutes of silence", 600);
+  expect(silent.kept == 0 && silent.skipped == 75, "every pass is skipped");
+
+  Session stutter(1, 2, false);
+  stutter.run("a minute of a one-frame loop", 60);
+  expect(stutter.kept == 60 * rate, "every frame is a take");
+}
