@@ -19,3 +19,19 @@
 4. If I stop in the middle of a pass, I keep what I played, including what was still on its way in.
 5. If Record comes late, the take still has what I'd just played.
 6. A pass is only thrown away if it was silent.
+
+## Other rules that a user would notice
+- A pass is a stretch of recording over consecutive song positions. So a run-in from before the loop
+  is part of the first pass, and a jump to where the playhead already is cuts nothing.
+- A loop includes its start and not its end. The playhead goes back as soon as the loop's last frame
+  is played. A playhead that's already at or past the end plays on.
+- Stop also ends recording, and leaves the playhead where it is. Record while stopped waits for Play.
+- Ending a recording and starting another always makes two takes. The second reaches back no
+  further than the end of the first.
+- A margin is real input, and is never padded or faded. Sound in a margin doesn't keep a pass.
+- A sample that's NaN counts as sound.
+- If the input finishes early, a pass keeps the part that arrived. One of which nothing arrived
+  isn't reported.
+- Settings are fixed for a slicer's life. For another latency, finish it and make a new one.
+- Song positions may be negative. To keep arithmetic from overflowing, a position that's given is
+  within 2^60 of 0, there are at most 4,096 channels, and each length in the settings is at most 2^31.

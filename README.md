@@ -1,4 +1,102 @@
 # Loop Recording Take Slicer
 
 A library for a recorder in C++. It cuts a studio's continuous input into takes that sit correctly
-on the song's timeline. NOTES.md has its rules.
+on the song's timeline. It allows for the equipment's delay, makes a take of each pass round a loop,
+reaches back when Record comes late, skips silent passes, and adds audio at both ends for fades.
+The recorder keeps the sound device and the disk.
+
+## Build it, and run the demo
+    stet build --lib c slicer.stet -o dist/c
+    c++ -std=c++20 -O2 -iquote dist/c hosts/cpp/demo.cpp dist/c/libslicer.a -pthread -o dist/demo
+    dist/demo dist/takes
+
+A simulated musician loops two bars. Record comes three beats late, the second pass is silent, and
+Stop comes halfway through the fourth. The demo saves WAV files in dist/takes, and prints:
+
+    take-1.wav: 192000 frames at 384000, with margins of 480 and 480
+    skipped a silent pass
+    take-2.wav: 192000 frames at 384000, with margins of 480 and 480
+    take-3.wav: 96000 frames at 384000, with margins of 480 and 480
+
+To ship the library, write `release` in place of `build`. test/hosts.sh runs the C++ tests.
+
+## Call it
+hosts/cpp/take_slicer.hpp wraps the generated C header, dist/c/slicer.h. Samples are interleaved
+floats, a frame is one sample for each channel, and every time and length counts frames.
+
+```cpp
+#include <iostream>
+#include "take_slicer.hpp"
+
+struct Disk : takes::Sink {
+  void begin(const takes::Start &) override {}    // Open a file.
+  void audio(std::span<const float>) override {}  // Append to it.
+  void skip() override {}                         // The pass was silent, so delete it.
+  void keep(const takes::Take &take) override {   // Close it, and put it in the song.
+    std::cout << take.frames << " frames at " << take.position << "\n";
+  }
+};
+
+int main() {
+  takes::Slicer slicer({.channels = 2, .latency = 300, .margin = 100, .reach_back = 96000,
+                        .silence_level = 0.001f, .max_backlog = 500});
+  Disk disk;
+  auto run = [&](int blocks) {
+    for (int i = 0; i < blocks; i++) {
+      slicer.push(std::vector<float>(2 * 500, 0.5f));  // A block from the sound device.
+      slicer.drain(disk);
+    }
+  };
+
+  slicer.set_loop(0, 4000);
+  slicer.play();
+  run(3);
+  slicer.record();
+  run(7);
+  slicer.stop();
+  run(1);  // The last of the take is still on its way in.
+  slicer.finish();
+  slicer.drain(disk);  // By now it has printed "4000 frames at 0" and "1000 frames at 0".
+}
+```
+
+- **Push one frame of input for each frame that the device plays,** even while the song is stopped.
+  If the device drops input, push zeros in its place, or everything after it will be out of place.
+- **Report each event at the frame where the output changes:** `play`, `stop`, `jump`, `set_loop`,
+  `clear_loop`, `record` and `stop_recording`. If that's inside a block, push the block in two
+  parts. Don't allow for the latency yourself. The library goes round the loop by itself.
+- **Drain after each push.** A push is refused if it would put more than `max_backlog` frames in
+  since the last drain, so audio is never overwritten before it's saved.
+- **A take's audio is `lead_in + frames + lead_out` frames long,** so its file starts at
+  `position - lead_in` in the song.
+- **After Stop, keep pushing** for `latency + margin` frames. When there will be no more input, call
+  `finish` and drain.
+- **Use a slicer from one thread at a time.** Its queue of passes can allocate, so call it from the
+  thread that writes to disk, and have the audio callback queue its blocks and events in order.
+
+A call that's refused throws `takes::Refused`, and changes nothing. Running out of memory ends the
+process. The audio that's held is `reach_back + 2 * margin + max_backlog` frames, allocated at the
+start, however long a take is. Eight channels at 96 kHz run at some hundreds of times real time.
+
+## What's proved
+These hold for any input and any order of events. The claims are in slicer.stet.
+- A take's audio is the input, sample for sample, and its margins are whole unless the input began
+  or finished there.
+- Each frame of a take is at the song position that was played `latency` frames before it arrived.
+  While the song plays, positions go up by one for each frame, and round the loop.
+- Outside their margins, passes cover the recorded frames in order, with none left out and none
+  used twice.
+- Once recording has ended and `latency + margin` more frames have come, or the input has finished,
+  a drain that ends has kept or skipped every recorded frame that arrived.
+- Record adds the last `reach_back` frames to what's recorded, apart from any before Play.
+- A pass is skipped if it's silent outside its margins, and kept otherwise.
+- After a drain, a push of up to `max_backlog` whole frames is accepted, until `finish`.
+- No call panics, except a push that takes a session past 2^56 samples.
+
+## What's only tested
+- That the other events set the playhead, the loop, and whether it's playing and recording, as they
+  should; that a pass is one take and not several; that `begin` agrees with `keep`; and that a drain
+  ends. Generated sessions are compared with a frame-by-frame model for these, in model.tests.
+- That a NaN keeps its payload bits, since the proofs count all NaNs as one value.
+- The C++ wrapper and the demo. The built library is also run through a loopback, a seven-hour take
+  and a one-frame loop.
