@@ -91,7 +91,7 @@ These hold for any input and any order of events. The claims are in slicer.stet.
 - Record adds the last `reach_back` frames to what's recorded, apart from any before Play.
 - A pass is skipped if it's silent outside its margins, and kept otherwise.
 - After a drain, a push of up to `max_backlog` whole frames is accepted, until `finish`.
-- No call panics, except a push that takes a session past 2^56 samples.
+- The library's own code never panics, except in a push that takes a session past 2^56 samples.
 
 ## What's only tested
 - That the other events set the playhead, the loop, and whether it's playing and recording, as they

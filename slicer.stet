@@ -120,6 +120,9 @@ pub type Slicer {
     identical(@file, old @file) and @timeline.removed_until == old @timeline.removed_until
   }
 
+  claim every pub method except [push] { @backlog <= old @backlog }
+  claim every pub method except [finish] { @is_finished == old @is_finished }
+
   claim every pub method except [push, stop, finish] {
     @timeline.playing_since == old @timeline.playing_since
   }
@@ -217,6 +220,8 @@ export fn Slicer.stop_recording(edit self) { @timeline.stop_recording() }
 // Says that there will be no more input, as when the device is closed or lost. It stops the song,
 // and `read` then ends each pass with as much of it as arrived.
 export fn Slicer.finish(edit self) {
+  claim @is_finished
+
   @timeline.stop()
   @is_finished = true
 }
