@@ -4,6 +4,7 @@
 #include <cstdlib>
 #include <cstring>
 #include <deque>
+#include <numeric>
 
 #include "take_slicer.hpp"
 
@@ -43,6 +44,14 @@ takes::Settings settings(int64_t channels, int64_t latency, int64_t margin) {
   return settings;
 }
 
+std::vector<float> counting(int first, int last) {
+  std::vector<float> samples(last - first + 1);
+  std::iota(samples.begin(), samples.end(), float(first));
+  return samples;
+}
+
+using Places = std::vector<std::pair<int64_t, int64_t>>;
+
 // A cable runs from the output to the input, and each sample of the song is its own position. So
 // every sample of a take says where it belongs.
 void a_loopback_lands_on_its_own_position() {
@@ -78,6 +87,37 @@ void a_loopback_lands_on_its_own_position() {
     EXPECT(std::ssize(samples) == take.frames + 2 * margin);
     for (int64_t i = 0; i < take.frames; i++) EXPECT(samples[margin + i] == float(take.position + i));
   }
+}
+
+// Records round a loop from 100 to 110, with the event 14 frames in. It pushes 17 more frames, checks
+// where the playhead is, and returns each take's position and length.
+Places takes_around(void (takes::Slicer::*event)(), int64_t final_position) {
+  takes::Slicer slicer(settings(1, 0, 0));
+  slicer.jump(100);
+  slicer.set_loop(100, 110);
+  slicer.record();
+  slicer.play();
+  slicer.push(counting(1, 14));
+  (slicer.*event)();
+  slicer.push(counting(15, 31));
+  EXPECT(slicer.position() == final_position);
+
+  Memory disk;
+  slicer.finish();
+  slicer.drain(disk);
+  Places places;
+  for (const auto &saved : disk.saved) places.push_back({saved.take.position, saved.take.frames});
+  return places;
+}
+
+void each_event_does_its_own_job() {
+  const Places cut_short = {{100, 10}, {100, 4}}, played_on = {{100, 10}, {100, 21}};
+  const Places undisturbed = {{100, 10}, {100, 10}, {100, 10}, {100, 1}};
+  EXPECT(takes_around(&takes::Slicer::stop, 104) == cut_short);
+  EXPECT(takes_around(&takes::Slicer::stop_recording, 101) == cut_short);
+  EXPECT(takes_around(&takes::Slicer::clear_loop, 121) == played_on);
+  EXPECT(takes_around(&takes::Slicer::play, 101) == undisturbed);
+  EXPECT(takes_around(&takes::Slicer::record, 101) == undisturbed);
 }
 
 // Stet can't tell one NaN from another, so this is the only test of their payloads.
@@ -141,6 +181,7 @@ void a_mistake_is_an_exception_and_not_a_crash() {
 
 int main() {
   a_loopback_lands_on_its_own_position();
+  each_event_does_its_own_job();
   every_bit_is_kept();
   only_a_silent_pass_is_skipped();
   a_mistake_is_an_exception_and_not_a_crash();
