@@ -67,6 +67,9 @@ int main() {
   parts. Don't allow for the latency yourself. The library goes round the loop by itself.
 - **Drain after each push.** A push is refused if it would put more than `max_backlog` frames in
   since the last drain, so audio is never overwritten before it's saved.
+- **If the sink throws,** so does `drain`, and the next drain repeats that call, so nothing is lost.
+  Before it throws, the sink has to undo any part that it did, such as half a write, or the file
+  will have that part twice. Until a drain returns, pushes go on counting toward `max_backlog`.
 - **A take's audio is `lead_in + frames + lead_out` frames long,** so its file starts at
   `position - lead_in` in the song.
 - **After Stop, keep pushing** for `latency + margin` frames. When there will be no more input, call

@@ -2,6 +2,7 @@
 #pragma once
 
 #include <cstdint>
+#include <optional>
 #include <span>
 #include <stdexcept>
 #include <vector>
@@ -38,6 +39,7 @@ struct Refused : std::runtime_error {
 };
 
 // Where passes go. Each comes as begin, some audio, and then keep, or skip if it was silent.
+// A call that throws is made again, so it has to undo any part that it did, such as half a write.
 struct Sink {
   virtual ~Sink() = default;
   virtual void begin(const Start &start) = 0;
@@ -71,18 +73,21 @@ class Slicer {
     checked(slicer_Slicer_push(&handle_, {samples.data(), samples.size()}));
   }
 
-  // Gives the sink all that's ready. Call it after each push, and after finish. If the sink throws,
-  // what it was being given isn't given again.
+  // Gives the sink all that's ready. Call it after each push, and after finish, but not from the
+  // sink. If the sink throws, so does this, and the next drain begins by repeating that call.
   void drain(Sink &sink) {
     for (;;) {
-      auto output = checked(slicer_Slicer_read(&handle_, {buffer_.data(), buffer_.size()})).ok;
+      const slicer_Output output = pending_ ? *pending_ : read();
+      pending_ = output;
       switch (output.kind) {
-        case slicer_Output_nothing: return;
+        case slicer_Output_nothing: break;
         case slicer_Output_begin: sink.begin(output.begin); break;
         case slicer_Output_audio: sink.audio(std::span(buffer_).first(output.audio * channels_)); break;
         case slicer_Output_keep: sink.keep(output.keep); break;
         case slicer_Output_skip: sink.skip(); break;
       }
+      pending_.reset();
+      if (output.kind == slicer_Output_nothing) return;
     }
   }
 
@@ -96,9 +101,17 @@ class Slicer {
     return result;
   }
 
+  slicer_Output read() {
+    return checked(slicer_Slicer_read(&handle_, {buffer_.data(), buffer_.size()})).ok;
+  }
+
   slicer_Slicer handle_;
   size_t channels_;
   std::vector<float> buffer_;
+
+  // The library only gives an output once, so it waits here until the sink has taken it. Its audio
+  // waits in the buffer.
+  std::optional<slicer_Output> pending_;
 };
 
 }  // namespace takes

@@ -5,6 +5,8 @@
 #include <cstring>
 #include <deque>
 #include <numeric>
+#include <set>
+#include <string>
 
 #include "take_slicer.hpp"
 
@@ -155,6 +157,84 @@ void only_a_silent_pass_is_skipped() {
   EXPECT(disk.skipped == 2 && disk.saved.size() == 1 && disk.saved[0].take.input_frame == 2);
 }
 
+struct DiskFull {};
+
+// Throws from the calls with the given numbers, counting from 0, and logs the ones that it takes.
+struct Unreliable : Memory {
+  std::set<int> failing;
+  int calls = 0;
+  std::string log;
+
+  void attempt(char letter) {
+    if (failing.contains(calls++)) throw DiskFull();
+    log += letter;
+  }
+
+  void begin(const takes::Start &start) override { attempt('b'), Memory::begin(start); }
+  void audio(std::span<const float> samples) override { attempt('a'), Memory::audio(samples); }
+  void keep(const takes::Take &take) override { attempt('k'), Memory::keep(take); }
+  void skip() override { attempt('s'), Memory::skip(); }
+};
+
+// Returns false if the sink threw.
+bool try_drain(takes::Slicer &slicer, takes::Sink &sink) {
+  try {
+    slicer.drain(sink);
+  } catch (const DiskFull &) {
+    return false;
+  }
+  return true;
+}
+
+// This once kept a take of 300 frames with only 200 in its file.
+void a_block_that_fails_leaves_no_hole() {
+  auto roomy = settings(1, 0, 0);
+  roomy.max_backlog = 200;
+  takes::Slicer slicer(roomy);
+  Unreliable disk;
+  disk.failing = {2};
+  slicer.record();
+  slicer.play();
+  for (int block = 0; block < 3; block++) {
+    slicer.push(counting(100 * block + 1, 100 * block + 100));
+    EXPECT(try_drain(slicer, disk) == (block != 1));
+  }
+  slicer.stop();
+  slicer.drain(disk);
+
+  EXPECT(disk.saved.size() == 1 && disk.saved[0].take.frames == 300);
+  EXPECT(disk.saved[0].samples == counting(1, 300));
+}
+
+// Three stereo passes, of which the second is silent. Any call may fail, and so may any other,
+// including its own repeat.
+void a_sink_gets_everything_once_whatever_fails() {
+  const std::string all_calls = "baakbaasbaak";
+  for (int first = 0; first < std::ssize(all_calls); first++) {
+    for (int second = first + 1; second <= std::ssize(all_calls); second++) {
+      takes::Slicer slicer(settings(2, 0, 0));
+      Unreliable disk;
+      disk.failing = {first, second};
+      int throws = 0;
+      slicer.set_loop(0, 10);
+      slicer.record();
+      slicer.play();
+      const std::vector<float> rest(10);
+      for (const auto &block : {counting(1, 10), counting(11, 20), rest, rest, counting(21, 30),
+                                counting(31, 40)}) {
+        slicer.push(block);
+        while (!try_drain(slicer, disk)) throws++;
+      }
+      slicer.finish();
+      while (!try_drain(slicer, disk)) throws++;
+
+      EXPECT(throws == 2 && disk.log == all_calls);
+      EXPECT(disk.saved[0].take.input_frame == 0 && disk.saved[0].samples == counting(1, 20));
+      EXPECT(disk.saved[1].take.input_frame == 20 && disk.saved[1].samples == counting(21, 40));
+    }
+  }
+}
+
 bool is_refused(slicer_Problem problem, auto call) {
   try {
     call();
@@ -177,6 +257,26 @@ void a_mistake_is_an_exception_and_not_a_crash() {
   EXPECT(is_refused(slicer_Problem_finished, [&] { slicer.push(std::vector<float>(2)); }));
 }
 
+// While the disk is failing, audio waits in the library, and a push that would overwrite it is refused.
+void a_failing_sink_holds_back_the_input() {
+  takes::Slicer slicer(settings(1, 0, 0));
+  Unreliable disk;
+  disk.failing = {1, 2};
+  slicer.record();
+  slicer.play();
+  slicer.push(counting(1, 32));
+  EXPECT(!try_drain(slicer, disk));
+  slicer.push(counting(33, 64));
+  EXPECT(!try_drain(slicer, disk));
+  EXPECT(is_refused(slicer_Problem_backlog_full, [&] { slicer.push(counting(65, 96)); }));
+
+  slicer.drain(disk);
+  slicer.push(counting(65, 96));
+  slicer.finish();
+  slicer.drain(disk);
+  EXPECT(disk.saved.size() == 1 && disk.saved[0].samples == counting(1, 96));
+}
+
 }  // namespace
 
 int main() {
@@ -184,6 +284,9 @@ int main() {
   each_event_does_its_own_job();
   every_bit_is_kept();
   only_a_silent_pass_is_skipped();
+  a_block_that_fails_leaves_no_hole();
+  a_sink_gets_everything_once_whatever_fails();
   a_mistake_is_an_exception_and_not_a_crash();
+  a_failing_sink_holds_back_the_input();
   std::puts("The C++ tests passed.");
 }
