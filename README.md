@@ -83,6 +83,9 @@ start, however long a take is. Eight channels at 96 kHz run at some hundreds of 
 
 ## What's proved
 These hold for any input and any order of events. The claims are in slicer.stet.
+- Each event does its own job and no other. `play` and `stop` start and stop the song, `record` and
+  `stop_recording` the recording, `jump` moves the playhead, and `set_loop` and `clear_loop` change
+  the loop. `stop` and `finish` end the recording too. Only a push while playing moves the song on.
 - A take's audio is the input, sample for sample, and its margins are whole unless the input began
   or finished there.
 - Each frame of a take is at the song position that was played `latency` frames before it arrived.
@@ -97,8 +100,7 @@ These hold for any input and any order of events. The claims are in slicer.stet.
 - The library's own code never panics, except in a push that takes a session past 2^56 samples.
 
 ## What's only tested
-- That the other events set the playhead, the loop, and whether it's playing and recording, as they
-  should; that a pass is one take and not several; that `begin` agrees with `keep`; and that a drain
+- That a pass is one take and not several; that `begin` agrees with `keep`; and that a drain
   ends. Generated sessions are compared with a frame-by-frame model for these, in model.tests.
 - That a NaN keeps its payload bits, since the proofs count all NaNs as one value.
 - The C++ wrapper and the demo. The built library is also run through a loopback, a seven-hour take

@@ -9,7 +9,7 @@ must only panic explicitly
 
 part proofs/slicer
 
-import ./playhead { Loop, Position }
+import ./playhead { Loop, Playhead, Position }
 import ./tape { Tape }
 import ./timeline { Pass, Timeline, all_are, follows }
 
@@ -127,6 +127,21 @@ pub type Slicer {
     @timeline.playing_since == old @timeline.playing_since
   }
 
+  // So is each part of the transport.
+  claim every pub method except [play, stop, finish] {
+    @timeline.is_playing == old @timeline.is_playing
+  }
+
+  claim every pub method except [record, stop_recording, stop, finish] {
+    @timeline.is_recording == old @timeline.is_recording
+  }
+
+  claim every pub method except [jump, push] { @position() == (old self).position() }
+
+  claim every pub method except [set_loop, clear_loop] {
+    @timeline.playhead.region == old @timeline.playhead.region
+  }
+
 // Returns the samples that were pushed for the input frames from `start` up to `end`.
 spec fn Slicer.input(self, start: Int, end: Int) -> [F32] {
   @tape.input[start * @settings.channels..end * @settings.channels]
@@ -135,6 +150,8 @@ spec fn Slicer.input(self, start: Int, end: Int) -> [F32] {
 spec fn is_silence(samples: [F32], level: F32) -> Bool {
   every sample in samples { -level <= sample <= level }
 }
+
+spec fn is_position(position: Int) -> Bool { -(1 << 60) <= position <= 1 << 60 }
 
 // Says whether `cut` is the take of the timeline's first pass, as far as it has arrived.
 fn Slicer.is_cutting(self, cut: Take) -> Bool {
@@ -149,6 +166,16 @@ fn Slicer.now(self) -> Size { @timeline.now() }
 // Makes a slicer that's stopped at position 0, with no loop.
 export fn Slicer.new(settings: Settings) -> Slicer fails Problem {
   claim succeeds == settings.is_valid()
+
+  claim if succeeds {
+    identical(result.settings, settings)
+      and result.now() == 0
+      and not result.is_finished
+      and result.backlog == 0
+      and result.timeline.playhead == Playhead { position: 0, region: none }
+      and not result.timeline.is_playing
+      and not result.timeline.is_recording
+  }
 
   if not settings.is_valid() { fail :bad_settings }
 
@@ -177,29 +204,55 @@ fn Settings.look_behind(self) -> Size {
 }
 
 // Returns the song position of the next frame to be played.
-export fn Slicer.position(self) -> Int { @timeline.playhead.position }
+export fn Slicer.position(self) -> Int {
+  claim result == @timeline.playhead.position
+
+  @timeline.playhead.position
+}
 
 // Plays the song from the present position.
-export fn Slicer.play(edit self) { @timeline.play() }
+export fn Slicer.play(edit self) {
+  claim @timeline.is_playing
+
+  @timeline.play()
+}
 
 // Stops the song and the recording. The last take is complete once another `latency + margin`
 // frames have been pushed.
-export fn Slicer.stop(edit self) { @timeline.stop() }
+export fn Slicer.stop(edit self) {
+  claim not @timeline.is_playing and not @timeline.is_recording
+
+  @timeline.stop()
+}
 
 // Moves to another position, whether or not the song is playing.
 export fn Slicer.jump(edit self, position: Int) fails Problem {
+  claim succeeds == is_position(position)
+  claim if succeeds { @position() == position } else { identical(self, old self) }
+
   @timeline.jump(Position.of(position) else fail :bad_position)
 }
 
 // From now on, the frame at `start` follows the one before `end`.
 export fn Slicer.set_loop(edit self, start: Int, end: Int) fails Problem {
+  claim succeeds == (is_position(start) and is_position(end) and start < end)
+  claim if fails { identical(self, old self) }
+
+  claim if succeeds {
+    @timeline.playhead.region is some(looped) and looped.start == start and looped.end == end
+  }
+
   loop_start = Position.of(start) else fail :bad_position
   loop_end = Position.of(end) else fail :bad_position
   if loop_end <= loop_start { fail :empty_loop }
   @timeline.set_loop(Loop { start: loop_start, end: loop_end })
 }
 
-export fn Slicer.clear_loop(edit self) { @timeline.set_loop(none) }
+export fn Slicer.clear_loop(edit self) {
+  claim @timeline.playhead.region is none
+
+  @timeline.set_loop(none)
+}
 
 // Starts recording, from `reach_back` frames ago. It doesn't reach to before Play, or into what's
 // already recorded. If the song is stopped, the first take begins at Play.
@@ -215,12 +268,16 @@ export fn Slicer.record(edit self) {
 }
 
 // Ends the recording, and lets the song play on.
-export fn Slicer.stop_recording(edit self) { @timeline.stop_recording() }
+export fn Slicer.stop_recording(edit self) {
+  claim not @timeline.is_recording
+
+  @timeline.stop_recording()
+}
 
 // Says that there will be no more input, as when the device is closed or lost. It stops the song,
 // and `read` then ends each pass with as much of it as arrived.
 export fn Slicer.finish(edit self) {
-  claim @is_finished
+  claim @is_finished and not @timeline.is_playing and not @timeline.is_recording
 
   @timeline.stop()
   @is_finished = true
@@ -237,6 +294,7 @@ export fn Slicer.push(edit self, samples: [F32]) fails Problem {
 
   claim if fails { identical(self, old self) }
   claim if succeeds { identical(@tape.input, old @tape.input + samples) }
+  claim @backlog == old @backlog + @now() - before.now()
 
   // The past stays as it was, and the new frames follow the transport.
   claim before.song == @timeline.song[..before.now()]
@@ -245,8 +303,9 @@ export fn Slicer.push(edit self, samples: [F32]) fails Problem {
 
   claim if before.is_playing {
     follows(@timeline.song, before.now(), before.playhead.position, @timeline.playhead)
-      and @timeline.playhead.region == before.playhead.region
       and @timeline.playing_since == before.playing_since
+  } else {
+    @position() == before.playhead.position
   }
 
   if @is_finished { fail :finished }

@@ -136,6 +136,15 @@ test "bad arguments are refused" {
   expect slicer.jump(each(Int.min_value(), Int.max_value())) fails :bad_position
 }
 
+test "the limits that the notes give are accepted, and nothing beyond them" {
+  expect Slicer(Settings { ..mono, channels: 4096, latency: 1 << 31, silence_level: 0.0 }) succeeds
+  expect Slicer(Settings { ..mono, channels: 4097 }) fails :bad_settings
+  expect Slicer(Settings { ..mono, latency: (1 << 31) + 1 }) fails :bad_settings
+
+  // The others would take gigabytes to make.
+  expect Settings { ..mono, margin: 1 << 31, reach_back: 1 << 31, max_backlog: 1 << 31 }.is_valid()
+}
+
 test "bad settings are refused" {
   bad = each(-1, max_setting_frames + 1)
   expect Slicer(Settings { ..mono, channels: each(0, max_channels + 1) }) fails :bad_settings
