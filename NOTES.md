@@ -23,6 +23,9 @@
 ## Other rules that a user would notice
 - A pass is a stretch of recording over consecutive song positions. So a run-in from before the loop
   is part of the first pass, and a jump to where the playhead already is cuts nothing.
+- A pass is kept or skipped by the first drain after its lead-out has arrived, even while the loop
+  is still being recorded. If `latency + margin` is 0, one that ends at a seam or a jump waits for
+  the next frame, since only that shows it's over.
 - A loop includes its start and not its end. The playhead goes back as soon as the loop's last frame
   is played. A playhead that's already at or past the end plays on.
 - Stop also ends recording, and leaves the playhead where it is. Record while stopped waits for Play.

@@ -100,8 +100,9 @@ These hold for any input and any order of events. The claims are in slicer.stet.
 - The library's own code never panics, except in a push that takes a session past 2^56 samples.
 
 ## What's only tested
-- That a pass is one take and not several; that `begin` agrees with `keep`; and that a drain
-  ends. Generated sessions are compared with a frame-by-frame model for these, in model.tests.
+- That a pass is one take and not several; that it gets its verdict on time while recording goes on;
+  that `begin` agrees with `keep`; and that a drain ends. Generated sessions are compared with a
+  frame-by-frame model for these, in model.tests.
 - That a NaN keeps its payload bits, since the proofs count all NaNs as one value.
 - The C++ wrapper and the demo. The built library is also run through a loopback, a seven-hour take
   and a one-frame loop.

@@ -20,6 +20,7 @@ type Step =
   | record
   | stop_recording
   | read(Few, Few)
+  | drain
 
 data Setup {
   channels: Channels,
@@ -101,6 +102,26 @@ fn Model.passes(self) -> List<Take> {
   passes
 }
 
+// Returns how many passes should have their verdict after a drain: those that are known to be over,
+// and have arrived with all of their lead-out.
+fn Model.verdicts_due(self) -> Int {
+  var due = 0
+  for at in 0..max(0, @frames.size - @settings.latency - @settings.margin) {
+    frame = @frames[at]
+    if frame.recording is none { continue }
+
+    position = frame.position else panic("only what's played is recorded")
+    may_go_on = match @frames.get(at + 1) {
+      some(next) => next == Played { ..frame, position: position + 1 }
+      none => frame.recording == @recording
+    }
+
+    if not may_go_on { due += 1 }
+  }
+
+  due
+}
+
 fn Model.audio(self, start: Int, end: Int) -> [F32] {
   @input[start * @settings.channels..end * @settings.channels]
 }
@@ -169,6 +190,10 @@ fn apply(edit recorder: Recorder, edit model: Model, step: Step) {
     :read(times, spare) => {
       for _ in 0..times { _ = recorder.read_once(model.settings.channels + spare) }
     }
+    :drain => {
+      recorder.drain()
+      expect recorder.saved.size + recorder.skipped == model.verdicts_due()
+    }
   }
 }
 
@@ -185,7 +210,7 @@ fn compare(setup: Setup, steps: [Step]) -> Int {
 
   var recorder = Recorder(settings), model = Model { settings }
   opening: List<Step> = if setup.is_running_at_first { [:play, :record] } else { [] }
-  for step in opening + steps + [Step.perform(setup.run_out)] {
+  for step in opening + steps + [Step.perform(setup.run_out), :drain] {
     apply(edit recorder, edit model, step)
     expect recorder.slicer.position() == model.position
   }
@@ -223,7 +248,7 @@ test "long, busy sessions give the model's takes" {
 }
 
 fn random_step(edit rng: random.Rng) -> Step {
-  match rng.below(20) {
+  match rng.below(21) {
     0..=3 => :perform(rng.below(10))
     4..=6 => :rest(rng.below(10))
     7 => :click(rng.below(10))
@@ -234,6 +259,7 @@ fn random_step(edit rng: random.Rng) -> Step {
     13 => :clear_loop
     14..=16 => :record
     17 => :stop_recording
+    18 => :drain
     else => :read(rng.below(10), rng.below(10))
   }
 }

@@ -53,6 +53,32 @@ test "passes meet exactly, and stopping in the middle of one keeps it" {
     == [counting(3, 30), counting(23, 50), counting(43, 58)]
 }
 
+test "a pass is kept as soon as its lead-out is in, while the loop is still being recorded" {
+  var recorder = recording(Settings { ..mono, reach_back: each(0, 50) })
+  recorder.slicer.set_loop(0, 10)
+  recorder.perform(5)
+  for passes in 0..3 {
+    recorder.perform(9)
+    expect recorder.saved.size == passes
+    recorder.perform(1)
+    expect recorder.saved.size == passes + 1
+  }
+}
+
+test "with no latency or margin, a pass waits for one frame to show that it's over" {
+  var recorder = recording(Settings { ..mono, latency: 0, margin: 0 })
+  recorder.slicer.set_loop(0, 10)
+  recorder.perform(10)
+  expect recorder.saved.is_empty()
+
+  // The song is back at 0, but nothing has been played there, so it can still go on from 10.
+  recorder.slicer.jump(10)
+  recorder.perform(3)
+  recorder.slicer.jump(0)
+  recorder.perform(1)
+  expect recorder.places() == [(0, 13)]
+}
+
 test "a late Record has the audio that it reached for, and a margin before that" {
   var recorder = Recorder(Settings { ..mono, latency: 0, reach_back: 20 })
   recorder.slicer.play()
