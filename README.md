@@ -92,6 +92,9 @@ These hold for any input and any order of events. The claims are in slicer.stet.
   While the song plays, positions go up by one for each frame, and round the loop.
 - Outside their margins, passes cover the recorded frames in order, with none left out and none
   used twice.
+- A pass is cut wherever a recording ended or the song went somewhere else, and nowhere else.
+- A drain that ends has kept or skipped every pass that's over and whose lead-out has arrived, even
+  while the loop is still being recorded.
 - Once recording has ended and `latency + margin` more frames have come, or the input has finished,
   a drain that ends has kept or skipped every recorded frame that arrived.
 - Record adds the last `reach_back` frames to what's recorded, apart from any before Play.
@@ -100,8 +103,7 @@ These hold for any input and any order of events. The claims are in slicer.stet.
 - The library's own code never panics, except in a push that takes a session past 2^56 samples.
 
 ## What's only tested
-- That a pass is one take and not several; that it gets its verdict on time while recording goes on;
-  that `begin` agrees with `keep`; and that a drain ends. Generated sessions are compared with a
+- That `begin` agrees with `keep`, and that a drain ends. Generated sessions are compared with a
   frame-by-frame model for these, in model.tests.
 - That a NaN keeps its payload bits, since the proofs count all NaNs as one value.
 - The C++ wrapper and the demo. The built library is also run through a loopback, a seven-hour take

@@ -116,6 +116,10 @@ pub type Slicer {
 
   claim every pub method except [push, record] { @timeline.wanted == old @timeline.wanted }
 
+  claim every pub method except [stop_recording, stop, finish] {
+    identical(@timeline.endings, old @timeline.endings)
+  }
+
   claim every pub method except [read] {
     identical(@file, old @file) and @timeline.removed_until == old @timeline.removed_until
   }
@@ -151,6 +155,14 @@ spec fn is_silence(samples: [F32], level: F32) -> Bool {
   every sample in samples { -level <= sample <= level }
 }
 
+// The recording is off, and if it was on `before`, it ended at the present.
+spec fn Slicer.has_ended_recording(self, before: Timeline) -> Bool {
+  not @timeline.is_recording and every frame: Int {
+    @timeline.endings.has(frame)
+      == (before.endings.has(frame) or (before.is_recording and frame == @now()))
+  }
+}
+
 spec fn is_position(position: Int) -> Bool { -(1 << 60) <= position <= 1 << 60 }
 
 // Says whether `cut` is the take of the timeline's first pass, as far as it has arrived.
@@ -175,6 +187,7 @@ export fn Slicer.new(settings: Settings) -> Slicer fails Problem {
       and result.timeline.playhead == Playhead { position: 0, region: none }
       and not result.timeline.is_playing
       and not result.timeline.is_recording
+      and result.timeline.endings.is_empty()
   }
 
   if not settings.is_valid() { fail :bad_settings }
@@ -220,7 +233,7 @@ export fn Slicer.play(edit self) {
 // Stops the song and the recording. The last take is complete once another `latency + margin`
 // frames have been pushed.
 export fn Slicer.stop(edit self) {
-  claim not @timeline.is_playing and not @timeline.is_recording
+  claim not @timeline.is_playing and @has_ended_recording(old @timeline)
 
   @timeline.stop()
 }
@@ -269,7 +282,7 @@ export fn Slicer.record(edit self) {
 
 // Ends the recording, and lets the song play on.
 export fn Slicer.stop_recording(edit self) {
-  claim not @timeline.is_recording
+  claim @has_ended_recording(old @timeline)
 
   @timeline.stop_recording()
 }
@@ -277,7 +290,7 @@ export fn Slicer.stop_recording(edit self) {
 // Says that there will be no more input, as when the device is closed or lost. It stops the song,
 // and `read` then ends each pass with as much of it as arrived.
 export fn Slicer.finish(edit self) {
-  claim @is_finished and not @timeline.is_playing and not @timeline.is_recording
+  claim @is_finished and not @timeline.is_playing and @has_ended_recording(old @timeline)
 
   @timeline.stop()
   @is_finished = true
@@ -366,6 +379,14 @@ export fn Slicer.read(edit self, edit buffer: [F32]) -> Output fails Problem {
     }
   }
 
+  // One pass, one verdict: it covers the wanted frames up to the next break, and none beyond it.
+  claim if succeeds and result is :keep(_) | :skip {
+    @timeline.breaks_at(@timeline.removed_until)
+      and every frame in done + 1..@timeline.removed_until {
+        if @timeline.wanted[frame - 1] { not @timeline.breaks_at(frame) }
+      }
+  }
+
   // A pass is skipped exactly when it's silent outside its margins.
   claim if succeeds and result is :keep(cut) {
     not is_silence(@input(cut.input_frame, cut.input_frame + cut.frames), @settings.silence_level)
@@ -392,6 +413,13 @@ export fn Slicer.read(edit self, edit buffer: [F32]) -> Output fails Problem {
   // Stopping keeps what was played: by `nothing`, every wanted frame that arrived has its verdict.
   claim if succeeds and result is :nothing and @has_run_out() {
     every frame in done..@now() - latency { not @timeline.wanted[frame] }
+  }
+
+  // On time: by `nothing`, so has every pass whose lead-out is in, even if recording goes on.
+  claim if succeeds and result is :nothing {
+    every end in done + 1..=@now() - latency - @settings.margin {
+      if @timeline.breaks_at(end) { all_are(@timeline.wanted, done, end, false) }
+    }
   }
 
   claim if succeeds and result is :nothing { @backlog == 0 }

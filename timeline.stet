@@ -55,6 +55,9 @@ pub type Timeline {
   // For each frame so far, whether the musician wants it recorded. The events' claims define this.
   pub readonly wanted: ProofOnly<List<Bool>> = proof_only([]),
 
+  // The frames at which a recording ended. The events' claims define this too.
+  pub readonly endings: ProofOnly<SpecSet<Int>> = proof_only(SpecSet<Int>()),
+
   // The frame at which the song was last started, or the present if it's stopped.
   pub readonly playing_since: ProofOnly<Size> = proof_only(0),
 
@@ -95,6 +98,17 @@ pub type Timeline {
   claim @current.start == end_before(@recent.items(), @recent.size, @recent_start)
   claim if @is_recording { @recent.is_empty() }
 
+  // A pass runs as far as the next break, and no further.
+  claim every pass in @recorded { @breaks_at(pass.end) }
+  claim every pass in @recent { @breaks_at(pass.end) }
+  claim every frame: Int {
+    if @endings.has(frame) { frame <= @recent_start }
+  }
+
+  claim every pass in @recorded {
+    every frame in pass.start + 1..pass.end { not @endings.has(frame) }
+  }
+
   // They hold all that a late Record could add.
   claim @playing_since <= @recent_start
   claim if not @is_playing { @playing_since == @current.end }
@@ -102,6 +116,15 @@ pub type Timeline {
   claim every frame in max(@playing_since, @current.end - @reach_back)..@recent_start {
     @wanted[frame]
   }
+
+// No pass runs on into this frame, since a recording ended there or the song went somewhere else.
+pub spec fn Timeline.breaks_at(self, frame: Int) -> Bool {
+  @endings.has(frame)
+    or (0 < frame < @song.size
+      and @song[frame - 1] is some(position)
+      and @song[frame] is some(next)
+      and next != position + 1)
+}
 
 pub fn Timeline.new(reach_back: Size) -> Timeline {
   claim result.now() == 0 and result.reach_back == reach_back
@@ -166,8 +189,12 @@ pub fn Timeline.stop_recording(edit self) {
   claim not @is_recording and @wanted == old @wanted and @song == old @song
 
   if not @is_recording { return }
-  @end_pass()
+
+  if @current.start < @current.end { @recorded.push_back(@current) }
+  @current = @current.since(@current.end)
   @is_recording = false
+  @recent_start = proof_only(@current.end)
+  @endings = proof_only(@endings.with_key(@current.end))
 }
 
 pub fn Timeline.advance(edit self, frames: Size) {
@@ -207,10 +234,7 @@ pub fn Timeline.advance(edit self, frames: Size) {
     invariant (old self).leads_to(self)
     decreases end - @now()
 
-    // A pass only ends once a frame is played out of order, so a jump that goes nowhere cuts
-    // nothing.
-    if @playhead.position != @current.position + (@current.end - @current.start) { @end_pass() }
-    @grow_pass(end - @now())
+    @play_in_order(end - @now())
   }
 
   if not @is_recording { @forget_out_of_reach() }
@@ -244,27 +268,27 @@ spec fn position_at(song: [Int?], frame: Int, playhead: Playhead) -> Int? {
 }
 
 // Plays up to `frames` frames, as far as the end of the loop.
-fn Timeline.grow_pass(edit self, frames: Size) {
+fn Timeline.play_in_order(edit self, frames: Size) {
   require frames > 0, @now() + frames <= 1 << 56
   proved require @is_playing
-  proved require @playhead.position == @current.position + (@current.end - @current.start)
   claim old @now() < @now() <= old @now() + frames and old @song == @song[..old @now()]
   claim follows(@song, old @now(), old @playhead.position, @playhead)
 
-  spec first = @playhead.position
+  // A pass only ends once a frame is played out of order, so a jump that goes nowhere cuts nothing.
+  first = @playhead.position
+  if first != @current.position + (@current.end - @current.start) {
+    if @current.start < @current.end {
+      if @is_recording { @recorded.push_back(@current) } else { @recent.push_back(@current) }
+    }
+
+    @current = Pass { start: @current.end, end: @current.end, position: first }
+    @recent_start = proof_only(if @is_recording { @current.end } else { @recent_start })
+  }
+
   played = @playhead.advance(frames)
   @current.end += played
   @song = proof_only(@song + range_list(first, first + played).map(position => some(position)))
   @wanted = proof_only(@wanted + repeated(@is_recording, played))
-}
-
-fn Timeline.end_pass(edit self) {
-  if @current.start < @current.end {
-    if @is_recording { @recorded.push_back(@current) } else { @recent.push_back(@current) }
-  }
-
-  @current = Pass { start: @current.end, end: @current.end, position: @playhead.position }
-  @recent_start = proof_only(if @is_recording { @current.end } else { @recent_start })
 }
 
 fn Timeline.forget_out_of_reach(edit self) {
@@ -293,6 +317,12 @@ pub fn Timeline.first(self) -> Pass? {
       and all_are(@wanted, pass.start, pass.end, true)
   } else {
     all_are(@wanted, @removed_until, @now(), false)
+  }
+
+  // It has no break inside it, and it's over exactly when there's one at its end.
+  claim if result is some(pass) {
+    @is_first_over() == @breaks_at(pass.end)
+      and every frame in pass.start + 1..pass.end { not @breaks_at(frame) }
   }
 
   if @recorded.first() is some(pass) { return pass }
