@@ -98,13 +98,14 @@ These hold for any input and any order of events. The claims are in slicer.stet.
 - Once recording has ended and `latency + margin` more frames have come, or the input has finished,
   a drain that ends has kept or skipped every recorded frame that arrived.
 - Record adds the last `reach_back` frames to what's recorded, apart from any before Play.
+- Passes come one at a time, each as `begin`, its audio and one verdict. `keep` has the position and
+  lead-in that `begin` gave, and the drain after `finish` leaves no pass open.
 - A pass is skipped if it's silent outside its margins, and kept otherwise.
 - After a drain, a push of up to `max_backlog` whole frames is accepted, until `finish`.
 - The library's own code never panics, except in a push that takes a session past 2^56 samples.
 
 ## What's only tested
-- That `begin` agrees with `keep`, and that a drain ends. Generated sessions are compared with a
-  frame-by-frame model for these, in model.tests.
+- That a drain ends. Generated sessions are compared with a frame-by-frame model, in model.tests.
 - That a NaN keeps its payload bits, since the proofs count all NaNs as one value.
 - The C++ wrapper and the demo. The built library is also run through a loopback, a seven-hour take
   and a one-frame loop.

@@ -90,6 +90,9 @@ pub type Slicer {
 
   // The audio that was handed out since the last `begin`, as the recorder's file has it.
   file: ProofOnly<List<F32>> = proof_only([]),
+
+  // What the last `begin` said, until that pass has its verdict.
+  begun: ProofOnly<Start?> = proof_only(none),
 }
   claim @settings.is_valid() and @timeline.reach_back == @settings.reach_back
   claim @backlog <= @settings.max_backlog
@@ -104,6 +107,8 @@ pub type Slicer {
       and pass.start + @settings.latency < @now()
       and @has_handed_out(take_so_far(pass, @now(), @settings), cursor)
   }
+
+  claim (@begun is none) == (@cursor is none)
 
   claim if @is_finished { @timeline.playing_since == @now() }
 
@@ -121,7 +126,9 @@ pub type Slicer {
   }
 
   claim every pub method except [read] {
-    identical(@file, old @file) and @timeline.removed_until == old @timeline.removed_until
+    identical(@file, old @file)
+      and @begun == old @begun
+      and @timeline.removed_until == old @timeline.removed_until
   }
 
   claim every pub method except [push] { @backlog <= old @backlog }
@@ -184,6 +191,7 @@ export fn Slicer.new(settings: Settings) -> Slicer fails Problem {
       and result.now() == 0
       and not result.is_finished
       and result.backlog == 0
+      and result.begun is none
       and result.timeline.playhead == Playhead { position: 0, region: none }
       and not result.timeline.is_playing
       and not result.timeline.is_recording
@@ -340,10 +348,22 @@ export fn Slicer.read(edit self, edit buffer: [F32]) -> Output fails Problem {
   claim fails == (buffer.size < @settings.channels)
   claim if fails { identical(self, old self) }
 
+  // One pass is open at a time, from `begin` to its verdict, and a take is the one that began.
+  claim if succeeds {
+    match result {
+      :begin(start) => old @begun is none and @begun == start
+      :audio(_) => old @begun is not none and @begun == old @begun
+      :keep(cut) =>
+        old @begun == Start { position: cut.position, lead_in: cut.lead_in } and @begun is none
+      :skip => old @begun is not none and @begun is none
+      :nothing => @begun == old @begun and not (@is_finished and @begun is not none)
+    }
+  }
+
   // The recorder's file is what it's been given since `begin`.
   claim if succeeds {
     match result {
-      :begin(_) => old @cursor is none and @file.is_empty()
+      :begin(_) => @file.is_empty()
       :audio(frames) =>
         frames > 0 and identical(@file, old @file + buffer[..frames * @settings.channels])
       :nothing | :keep(_) | :skip => identical(@file, old @file)
@@ -467,7 +487,9 @@ fn Slicer.begin_pass(edit self, cut: Take) -> Output {
   @cursor = cut.audio_start()
   @has_sound = false
   @file = proof_only([])
-  :begin(Start { position: cut.position, lead_in: cut.lead_in })
+  start = Start { position: cut.position, lead_in: cut.lead_in }
+  @begun = proof_only(start)
+  :begin(start)
 }
 
 // Copies as much of the take as fits in the buffer, and returns how many frames that is.
@@ -502,6 +524,7 @@ fn Slicer.end_pass(edit self, cut: Take) -> Output {
 
   @timeline.remove_first()
   @cursor = none
+  @begun = proof_only(none)
   if @has_sound { :keep(cut) } else { :skip }
 }
 

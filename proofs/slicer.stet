@@ -2,10 +2,12 @@
 
 part of slicer
 
-// The file has the take's audio up to `cursor`, and `has_sound` is right about that much of it.
+// The take has begun, the file has its audio up to `cursor`, and `has_sound` is right about that
+// much of it.
 spec fn Slicer.has_handed_out(self, cut: Take, cursor: Int) -> Bool {
   listened_until = max(cut.input_frame, min(cursor, cut.input_frame + cut.frames))
   cut.audio_start() <= cursor <= cut.audio_end()
+    and @begun == Start { position: cut.position, lead_in: cut.lead_in }
     and identical(@file, @input(cut.audio_start(), cursor))
     and @has_sound != is_silence(@input(cut.input_frame, listened_until), @settings.silence_level)
 }
