@@ -82,7 +82,7 @@ process. The audio that's held is `reach_back + 2 * margin + max_backlog` frames
 start, however long a take is. Eight channels at 96 kHz run at some hundreds of times real time.
 
 ## What's proved
-These hold for any input and any order of events. The claims are in slicer.stet.
+These hold for any input and any order of events. The claims are in slicer.stet and proved.stet.
 - Each event does its own job and no other. `play` and `stop` start and stop the song, `record` and
   `stop_recording` the recording, `jump` moves the playhead, and `set_loop` and `clear_loop` change
   the loop. `stop` and `finish` end the recording too. Only a push while playing moves the song on.
@@ -93,19 +93,19 @@ These hold for any input and any order of events. The claims are in slicer.stet.
 - Outside their margins, passes cover the recorded frames in order, with none left out and none
   used twice.
 - A pass is cut wherever a recording ended or the song went somewhere else, and nowhere else.
-- A drain that ends has kept or skipped every pass that's over and whose lead-out has arrived, even
+- A drain keeps or skips every pass that's over and whose lead-out has arrived, even
   while the loop is still being recorded.
 - Once recording has ended and `latency + margin` more frames have come, or the input has finished,
-  a drain that ends has kept or skipped every recorded frame that arrived.
+  a drain keeps or skips every recorded frame that arrived.
 - Record adds the last `reach_back` frames to what's recorded, apart from any before Play.
 - Passes come one at a time, each as `begin`, its audio and one verdict. `keep` has the position and
   lead-in that `begin` gave, and the drain after `finish` leaves no pass open.
 - A pass is skipped if it's silent outside its margins, and kept otherwise.
+- A drain always ends, and so do `push` and `record`, which are the other calls that loop.
 - After a drain, a push of up to `max_backlog` whole frames is accepted, until `finish`.
 - The library's own code never panics, except in a push that takes a session past 2^56 samples.
 
 ## What's only tested
-- That a drain ends. Generated sessions are compared with a frame-by-frame model, in model.tests.
 - That a NaN keeps its payload bits, since the proofs count all NaNs as one value.
 - The C++ wrapper and the demo. The built library is also run through a loopback, a seven-hour take
   and a one-frame loop.

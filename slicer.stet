@@ -280,6 +280,7 @@ export fn Slicer.clear_loop(edit self) {
 export fn Slicer.record(edit self) {
   spec start = old max(@timeline.playing_since, @now() - @settings.reach_back)
 
+  claim terminates
   claim @timeline.is_recording
   claim every frame in 0..@now() {
     @timeline.wanted[frame] == (old @timeline.wanted[frame] or frame >= start)
@@ -308,6 +309,7 @@ export fn Slicer.finish(edit self) {
 export fn Slicer.push(edit self, samples: [F32]) fails Problem {
   spec before = old @timeline
 
+  claim terminates
   claim succeeds
     == (not old @is_finished
       and samples.size % @settings.channels == 0
@@ -444,6 +446,13 @@ export fn Slicer.read(edit self, edit buffer: [F32]) -> Output fails Problem {
 
   claim if succeeds and result is :nothing { @backlog == 0 }
 
+  // Anything else is progress, so a drain ends.
+  claim if succeeds and result is not :nothing {
+    @frames_unsettled() < (old self).frames_unsettled()
+      or (@frames_unsettled() == (old self).frames_unsettled()
+        and @reads_left_in_pass() < (old self).reads_left_in_pass())
+  }
+
   if buffer.size < @settings.channels { fail :no_room }
 
   pass = @timeline.first() else return @catch_up()
@@ -472,6 +481,14 @@ spec fn Slicer.has_run_out(self) -> Bool {
   start = max(0, @now() - @settings.latency - @settings.margin)
   is_rolling = @timeline.is_playing and @timeline.is_recording
   @is_finished or (not is_rolling and all_are(@timeline.wanted, start, @now(), false))
+}
+
+// Returns how many frames have gone by since the last pass that got its verdict.
+pub spec fn Slicer.frames_unsettled(self) -> Int { @now() - @timeline.removed_until }
+
+// Returns a limit on the outputs that can come before the next verdict, if nothing more is pushed.
+pub spec fn Slicer.reads_left_in_pass(self) -> Int {
+  if @cursor is some(cursor) { @now() - cursor } else { @now() + 1 }
 }
 
 fn Slicer.catch_up(edit self) -> Output {
