@@ -1,6 +1,6 @@
-// Rules that take several calls to state. Nothing here is built into the library.
+// Rules about how the recorder uses the slicer. Nothing here is built into the library.
 
-import ./slicer { Slicer }
+import ./slicer { Settings, Slicer }
 
 // Reads as a recorder does after each push. The claims on `read` say what's true once it gives
 // `nothing`, and this shows that it always comes to that.
@@ -11,5 +11,41 @@ pub fn drain(edit slicer: Slicer, edit buffer: [F32]) {
     decreases (slicer.frames_unsettled(), slicer.reads_left_in_pass())
 
     if slicer.read(edit buffer) is :nothing { return }
+  }
+}
+
+pub type Call =
+  | new(Settings)
+  | position
+  | play
+  | stop
+  | jump(Int)
+  | set_loop(Int, Int)
+  | clear_loop
+  | record
+  | stop_recording
+  | finish
+  | push
+  | read
+
+// slicer.stet may call `panic`, and its claims say nothing of a call that does. This shows that no
+// export does, in a session of up to 2^56 samples.
+pub fn make_call(edit slicer: Slicer, call: Call, edit samples: [F32]) {
+  proved require if call is :push { slicer.samples_pushed() + samples.size <= 1 << 56 }
+  claim never panics
+
+  match call {
+    :new(settings) => slicer = Slicer(settings)
+    :position => _ = slicer.position()
+    :play => slicer.play()
+    :stop => slicer.stop()
+    :jump(position) => slicer.jump(position)
+    :set_loop(start, end) => slicer.set_loop(start, end)
+    :clear_loop => slicer.clear_loop()
+    :record => slicer.record()
+    :stop_recording => slicer.stop_recording()
+    :finish => slicer.finish()
+    :push => slicer.push(samples)
+    :read => _ = slicer.read(edit samples)
   }
 }

@@ -158,6 +158,8 @@ spec fn Slicer.input(self, start: Int, end: Int) -> [F32] {
   @tape.input[start * @settings.channels..end * @settings.channels]
 }
 
+pub spec fn Slicer.samples_pushed(self) -> Int { @tape.input.size }
+
 spec fn is_silence(samples: [F32], level: F32) -> Bool {
   every sample in samples { -level <= sample <= level }
 }
