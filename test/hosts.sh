@@ -5,14 +5,23 @@ set -eu
 stet build --lib c slicer.stet -o dist/c
 
 compile() {
-  c++ -std=c++20 -O2 -Wall -Wextra -Werror -iquote dist/c "hosts/cpp/$1.cpp" dist/c/libslicer.a \
-    -pthread -o "dist/$1"
+  c++ -std=c++20 -O2 -Wall -Wextra -Werror -iquote dist/c -iquote hosts/cpp "$1" \
+    dist/c/libslicer.a -pthread -o "dist/$(basename "$1" .cpp)"
 }
 
-compile tests
+compile hosts/cpp/tests.cpp
 dist/tests
 
-compile demo
+# Callers copy the README's example, so it has to do what it says.
+sed -n '/^```cpp$/,/^```$/p' README.md | grep -v '^```' > dist/readme.cpp
+compile dist/readme.cpp
+dist/readme > dist/readme.txt
+diff - dist/readme.txt <<END
+4000 frames at 0
+1000 frames at 0
+END
+
+compile hosts/cpp/demo.cpp
 rm -rf dist/test-takes
 dist/demo dist/test-takes > dist/demo.txt
 diff - dist/demo.txt <<END
@@ -27,5 +36,11 @@ END
 [ "$(od -An -t x4 -j $((44 + 479 * 4)) -N 8 dist/test-takes/take-1.wav | tr -d ' ')" = 000000003f000000 ]
 [ "$(wc -c < dist/test-takes/take-3.wav)" -eq $((44 + 96960 * 4)) ]
 
-compile long_sessions
+# A second session in the same folder overwrites none of the first one's takes.
+echo "an earlier take" > dist/test-takes/take-2.wav
+dist/demo dist/test-takes > /dev/null
+[ "$(ls dist/test-takes | wc -l)" -eq 6 ]
+[ "$(cat dist/test-takes/take-2.wav)" = "an earlier take" ]
+
+compile hosts/cpp/long_sessions.cpp
 dist/long_sessions
