@@ -83,29 +83,51 @@ start, however long a take is. Eight channels at 96 kHz run at some hundreds of 
 
 ## What's proved
 These hold for any input and any order of events. The claims are in slicer.stet and proved.stet.
+
+The events:
+- A new slicer has the settings that it was given, and is stopped at 0, with no loop or recording.
 - Each event does its own job and no other. `play` and `stop` start and stop the song, `record` and
   `stop_recording` the recording, `jump` moves the playhead, and `set_loop` and `clear_loop` change
-  the loop. `stop` and `finish` end the recording too. Only a push while playing moves the song on.
+  the loop. `stop` and `finish` end both the song and the recording.
+- While the song plays, positions go up by one for each frame that's pushed, and round the loop.
+- The frames that are recorded are those played while recording. Record also adds the last
+  `reach_back` frames, apart from any before Play.
+
+The takes:
 - A take's audio is the input, sample for sample, and its margins are whole unless the input began
   or finished there.
 - Each frame of a take is at the song position that was played `latency` frames before it arrived.
-  While the song plays, positions go up by one for each frame, and round the loop.
 - Outside their margins, passes cover the recorded frames in order, with none left out and none
   used twice.
 - A pass is cut wherever a recording ended or the song went somewhere else, and nowhere else.
-- A drain keeps or skips every pass that's over and whose lead-out has arrived, even
-  while the loop is still being recorded.
+- A pass is skipped if it's silent outside its margins, and kept otherwise.
+
+Draining:
+- Passes come one at a time, each as `begin`, its audio and one verdict. `keep` has the position and
+  lead-in that `begin` gave, and a drain after `finish` leaves no pass open.
+- A drain keeps or skips every pass whose lead-out has arrived, even while the loop is still being
+  recorded. With no latency and no margin, a pass that ends at a seam or a jump needs one more frame.
 - Once recording has ended and `latency + margin` more frames have come, or the input has finished,
   a drain keeps or skips every recorded frame that arrived.
-- Record adds the last `reach_back` frames to what's recorded, apart from any before Play.
-- Passes come one at a time, each as `begin`, its audio and one verdict. `keep` has the position and
-  lead-in that `begin` gave, and the drain after `finish` leaves no pass open.
-- A pass is skipped if it's silent outside its margins, and kept otherwise.
-- A drain always ends, and so do `push` and `record`, which are the other calls that loop.
 - After a drain, a push of up to `max_backlog` whole frames is accepted, until `finish`.
-- The library's own code never panics, except in a push that takes a session past 2^56 samples.
+
+Any call:
+- `jump` and `set_loop` accept any position within 2^60 of 0, and any loop that isn't empty. A call
+  that's refused changes nothing.
+- A drain always ends, and so do `push` and `record`.
+- The library's own code never panics in a session of up to 2^56 samples. That limit is checked on
+  every push, which panics beyond it.
+
+The proofs stop at the library's C interface. A drain there means calling `read` until it gives
+`nothing`, and a take's audio is what `read` put in the buffer. They take the recorder's word for the
+latency and for when each event happened, and they don't cover running out of memory.
 
 ## What's only tested
+- The C++ wrapper and the demo: that each call reaches the right function, and that a sink which
+  throws is given everything once. Undoing half a write is up to your sink, and nothing checks it.
 - That a NaN keeps its payload bits, since the proofs count all NaNs as one value.
-- The C++ wrapper and the demo. The built library is also run through a loopback, a seven-hour take
-  and a one-frame loop.
+- Which settings are accepted, and which problem a refusal names.
+- That passes which a late Record can no longer reach are forgotten, so they don't fill memory.
+
+Generated sessions are also compared with a frame-by-frame model, in model.tests. The built library
+is run through the example above, a loopback, a seven-hour take and a one-frame loop.
