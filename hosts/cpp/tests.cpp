@@ -4,6 +4,7 @@
 #include <cstdlib>
 #include <cstring>
 #include <deque>
+#include <functional>
 #include <numeric>
 #include <set>
 #include <string>
@@ -277,6 +278,49 @@ void a_failing_sink_holds_back_the_input() {
   EXPECT(disk.saved.size() == 1 && disk.saved[0].samples == counting(1, 96));
 }
 
+// Does something of its own at the end of the call with the given number, counting from 0.
+struct Meddling : Memory {
+  int when = 0, calls = 0;
+  std::function<void()> action;
+
+  void meddle() {
+    if (calls++ == when) action();
+  }
+
+  void begin(const takes::Start &start) override { Memory::begin(start), meddle(); }
+  void audio(std::span<const float> samples) override { Memory::audio(samples), meddle(); }
+  void keep(const takes::Take &take) override { Memory::keep(take), meddle(); }
+  void skip() override { Memory::skip(), meddle(); }
+};
+
+// Returns false if the drain was refused, because another is running.
+bool try_nested_drain(takes::Slicer &slicer, takes::Sink &sink) {
+  try {
+    slicer.drain(sink);
+  } catch (const std::logic_error &) {
+    return false;
+  }
+  return true;
+}
+
+void a_drain_from_the_sink_is_refused() {
+  takes::Slicer slicer(settings(1, 0, 0));
+  Meddling disk;
+  bool was_drained = true;
+  disk.when = 1;
+  disk.action = [&] {
+    slicer.stop();
+    was_drained = try_nested_drain(slicer, disk);
+  };
+  slicer.record();
+  slicer.play();
+  slicer.push(counting(1, 10));
+  slicer.drain(disk);
+
+  EXPECT(disk.saved.size() == 1 && disk.saved[0].samples == counting(1, 10));
+  EXPECT(!was_drained);
+}
+
 }  // namespace
 
 int main() {
@@ -288,5 +332,6 @@ int main() {
   a_sink_gets_everything_once_whatever_fails();
   a_mistake_is_an_exception_and_not_a_crash();
   a_failing_sink_holds_back_the_input();
+  a_drain_from_the_sink_is_refused();
   std::puts("The C++ tests passed.");
 }
