@@ -1,4 +1,5 @@
 // Tests the built library from C++.
+#include <algorithm>
 #include <bit>
 #include <cstdio>
 #include <cstdlib>
@@ -321,6 +322,58 @@ void a_drain_from_the_sink_is_refused() {
   EXPECT(!was_drained);
 }
 
+// A sink may make any of the slicer's calls, from any of its own. The takes still follow one another
+// through the input, and each file has its own audio, once.
+void no_call_from_the_sink_spoils_a_take() {
+  using Action = std::function<void(takes::Slicer &, takes::Sink &)>;
+  int64_t pushed = 0;
+  const Action actions[] = {
+      [](auto &slicer, auto &) { slicer.play(); },
+      [](auto &slicer, auto &) { slicer.stop(); },
+      [](auto &slicer, auto &) { slicer.jump(77); },
+      [](auto &slicer, auto &) { slicer.set_loop(3, 8); },
+      [](auto &slicer, auto &) { slicer.clear_loop(); },
+      [](auto &slicer, auto &) { slicer.record(); },
+      [](auto &slicer, auto &) { slicer.stop_recording(); },
+      [](auto &slicer, auto &) { slicer.finish(); },
+      [&](auto &slicer, auto &) { slicer.push(counting(26, 30)), pushed += 5; },
+      [](auto &slicer, auto &sink) { try_nested_drain(slicer, sink); },
+      [](auto &slicer, auto &sink) { try_nested_drain(slicer, sink), try_nested_drain(slicer, sink); },
+      [](auto &slicer, auto &) {
+        Memory other;
+        try_nested_drain(slicer, other);
+      },
+  };
+
+  // The first pass is silent, so the first drain's calls are "basbakba".
+  auto input = counting(1, 25);
+  std::fill_n(input.begin(), 10, 0.0f);
+  for (const Action &action : actions) {
+    for (int when = 0; when < 8; when++) {
+      takes::Slicer slicer(settings(1, 0, 0));
+      Meddling disk;
+      disk.when = when;
+      disk.action = [&] { action(slicer, disk); };
+      slicer.set_loop(0, 10);
+      slicer.record();
+      slicer.play();
+      slicer.push(input);
+      pushed = input.size();
+      slicer.drain(disk);
+      EXPECT(disk.calls > when);
+      slicer.finish();
+      slicer.drain(disk);
+
+      int64_t next = 10;
+      for (const auto &[take, samples] : disk.saved) {
+        EXPECT(take.input_frame == next && samples == counting(next + 1, next + take.frames));
+        next += take.frames;
+      }
+      EXPECT(disk.skipped == 1 && next == pushed);
+    }
+  }
+}
+
 }  // namespace
 
 int main() {
@@ -332,6 +385,7 @@ int main() {
   a_sink_gets_everything_once_whatever_fails();
   a_mistake_is_an_exception_and_not_a_crash();
   a_failing_sink_holds_back_the_input();
+  no_call_from_the_sink_spoils_a_take();
   a_drain_from_the_sink_is_refused();
   std::puts("The C++ tests passed.");
 }
