@@ -70,6 +70,8 @@ int main() {
 - **If the sink throws,** so does `drain`, and the next drain repeats that call, so nothing is lost.
   Before it throws, the sink has to undo any part that it did, such as half a write, or the file
   will have that part twice. Until a drain returns, pushes go on counting toward `max_backlog`.
+- **The sink may call the slicer,** as to stop the song, but a `drain` from there throws
+  `std::logic_error`. It isn't needed, since the running drain goes on until nothing is left.
 - **A take's audio is `lead_in + frames + lead_out` frames long,** so its file starts at
   `position - lead_in` in the song.
 - **After Stop, keep pushing** for `latency + margin` frames. When there will be no more input, call
@@ -124,7 +126,8 @@ latency and for when each event happened, and they don't cover running out of me
 
 ## What's only tested
 - The C++ wrapper and the demo: that each call reaches the right function, and that a sink which
-  throws is given everything once. Undoing half a write is up to your sink, and nothing checks it.
+  throws, or calls the slicer, is given everything once. Undoing half a write is up to your sink,
+  and nothing checks it.
 - That a NaN keeps its payload bits, since the proofs count all NaNs as one value.
 - Which settings are accepted, and which problem a refusal names.
 - That passes which a late Record can no longer reach are forgotten, so they don't fill memory.

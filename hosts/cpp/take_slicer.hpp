@@ -73,9 +73,14 @@ class Slicer {
     checked(slicer_Slicer_push(&handle_, {samples.data(), samples.size()}));
   }
 
-  // Gives the sink all that's ready. Call it after each push, and after finish, but not from the
-  // sink. If the sink throws, so does this, and the next drain begins by repeating that call.
+  // Gives the sink all that's ready. Call it after each push, and after finish. If the sink throws,
+  // so does this, and the next drain begins by repeating that call. A drain from inside the sink
+  // throws std::logic_error, and changes nothing.
   void drain(Sink &sink) {
+    // The sink hasn't taken the pending output yet, so it would be given that a second time.
+    if (is_draining_) throw std::logic_error("drain was called from the sink");
+    const Raised draining(is_draining_);
+
     for (;;) {
       const slicer_Output output = pending_ ? *pending_ : read();
       pending_ = output;
@@ -93,6 +98,13 @@ class Slicer {
 
  private:
   static constexpr size_t buffer_frames = 1024;
+
+  // Keeps a flag true until its scope ends, even by a throw.
+  struct Raised {
+    explicit Raised(bool &flag) : flag(flag) { flag = true; }
+    ~Raised() { flag = false; }
+    bool &flag;
+  };
 
   // Every result that can fail has the same two kinds, in the same order.
   template <class Result>
@@ -112,6 +124,7 @@ class Slicer {
   // The library only gives an output once, so it waits here until the sink has taken it. Its audio
   // waits in the buffer.
   std::optional<slicer_Output> pending_;
+  bool is_draining_ = false;
 };
 
 }  // namespace takes
