@@ -259,6 +259,29 @@ void a_mistake_is_an_exception_and_not_a_crash() {
   EXPECT(is_refused(slicer_Problem_finished, [&] { slicer.push(std::vector<float>(2)); }));
 }
 
+// The largest settings need 2^47 bytes, which no machine has.
+void a_slicer_that_is_too_big_ends_no_other_take() {
+  takes::Slicer slicer(settings(1, 0, 0));
+  slicer.record();
+  slicer.play();
+  slicer.push(counting(1, 10));
+
+  const int64_t most = slicer_max_setting_frames;
+  bool has_thrown = false;
+  try {
+    takes::Slicer({slicer_max_channels, most, most, most, 0.0f, most});
+  } catch (const std::bad_alloc &) {
+    has_thrown = true;
+  }
+  EXPECT(has_thrown);
+
+  Memory disk;
+  slicer.push(counting(11, 20));
+  slicer.finish();
+  slicer.drain(disk);
+  EXPECT(disk.saved.size() == 1 && disk.saved[0].samples == counting(1, 20));
+}
+
 // While the disk is failing, audio waits in the library, and a push that would overwrite it is refused.
 void a_failing_sink_holds_back_the_input() {
   takes::Slicer slicer(settings(1, 0, 0));
@@ -384,6 +407,7 @@ int main() {
   a_block_that_fails_leaves_no_hole();
   a_sink_gets_everything_once_whatever_fails();
   a_mistake_is_an_exception_and_not_a_crash();
+  a_slicer_that_is_too_big_ends_no_other_take();
   a_failing_sink_holds_back_the_input();
   no_call_from_the_sink_spoils_a_take();
   a_drain_from_the_sink_is_refused();
