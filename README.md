@@ -79,9 +79,11 @@ int main() {
 - **Use a slicer from one thread at a time.** Its queue of passes can allocate, so call it from the
   thread that writes to disk, and have the audio callback queue its blocks and events in order.
 
-A call that's refused throws `takes::Refused`, and changes nothing. Running out of memory ends the
-process. The audio that's held is `reach_back + 2 * margin + max_backlog` frames, allocated at the
-start, however long a take is. Eight channels at 96 kHz run at some hundreds of times real time.
+A call that's refused throws `takes::Refused`, and changes nothing. The audio that's held is
+`reach_back + 2 * margin + max_backlog` frames, however long a take is. It's allocated at the start,
+and the constructor throws `std::bad_alloc` if it can't be. But the system may only supply that
+memory as it fills, and running out later ends the process, so keep it well within what's free.
+Eight channels at 96 kHz run at some hundreds of times real time.
 
 ## What's proved
 These hold for any input and any order of events. The claims are in slicer.stet and proved.stet.

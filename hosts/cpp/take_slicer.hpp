@@ -2,6 +2,7 @@
 #pragma once
 
 #include <cstdint>
+#include <new>
 #include <optional>
 #include <span>
 #include <stdexcept>
@@ -51,10 +52,9 @@ struct Sink {
 // Use it from one thread at a time.
 class Slicer {
  public:
+  // Throws std::bad_alloc if there isn't room for the audio that the settings ask it to hold.
   explicit Slicer(const Settings &settings)
-      : handle_(checked(slicer_Slicer_new(&settings)).ok),
-        channels_(settings.channels),
-        buffer_(buffer_frames * channels_) {}
+      : handle_(make(settings)), channels_(settings.channels), buffer_(buffer_frames * channels_) {}
   Slicer(const Slicer &) = delete;
   Slicer &operator=(const Slicer &) = delete;
   ~Slicer() { slicer_drop_Slicer(&handle_); }
@@ -111,6 +111,14 @@ class Slicer {
   static Result checked(Result result) {
     if (result.kind == slicer_NothingOrProblem_failed) throw Refused(result.failed);
     return result;
+  }
+
+  // `new` is proved not to panic, so a call that stops has run out of memory.
+  static slicer_Slicer make(const Settings &settings) {
+    slicer_SlicerOrProblem made{};
+    const slicer_TryStatus status = slicer_TRY(nullptr, made = slicer_Slicer_new(&settings));
+    if (status != slicer_RETURNED) throw std::bad_alloc();
+    return checked(made).ok;
   }
 
   slicer_Output read() {
