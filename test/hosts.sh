@@ -42,5 +42,24 @@ dist/demo dist/test-takes > /dev/null
 [ "$(ls dist/test-takes | wc -l)" -eq 6 ]
 [ "$(cat dist/test-takes/take-2.wav)" = "an earlier take" ]
 
+# Nor does it write through a link that has a take's name.
+rm -rf dist/test-takes dist/elsewhere.wav
+mkdir dist/test-takes
+ln -s ../elsewhere.wav dist/test-takes/take-1.wav
+dist/demo dist/test-takes > /dev/null
+[ ! -e dist/elsewhere.wav ]
+
+# Four sessions at once in one folder each keep their three takes.
+for round in 1 2 3 4 5; do
+  rm -rf dist/test-takes
+  sessions=
+  for session in 1 2 3 4; do
+    dist/demo dist/test-takes > /dev/null &
+    sessions="$sessions $!"
+  done
+  for session in $sessions; do wait "$session"; done
+  [ "$(ls dist/test-takes | wc -l)" -eq 12 ]
+done
+
 compile hosts/cpp/long_sessions.cpp
 dist/long_sessions
