@@ -2,10 +2,13 @@
 #pragma once
 
 #include <bit>
+#include <cerrno>
+#include <cstdio>
 #include <filesystem>
-#include <fstream>
+#include <memory>
 #include <ostream>
 #include <string>
+#include <system_error>
 
 #include "take_slicer.hpp"
 
@@ -16,35 +19,53 @@ class TakeFolder : public takes::Sink {
   TakeFolder(std::filesystem::path folder, uint32_t rate, std::ostream &report)
       : folder_(std::move(folder)), rate_(rate), report_(report) {
     std::filesystem::create_directories(folder_);
-    file_.exceptions(std::ios::failbit | std::ios::badbit);
   }
 
   void begin(const takes::Start &) override {
-    while (std::filesystem::exists(path())) number_++;  // An earlier take is never overwritten.
-    file_.open(path(), std::ios::binary);
+    create();
     write_header(0);
   }
 
   void audio(std::span<const float> samples) override { write(samples.data(), samples.size_bytes()); }
 
   void keep(const takes::Take &take) override {
-    file_.seekp(0);
+    if (std::fseek(file_.get(), 0, SEEK_SET) != 0) fail();
     write_header((take.lead_in + take.frames + take.lead_out) * sizeof(float));
-    file_.close();
+    if (std::fclose(file_.release()) != 0) fail();
     report_ << path().filename().string() << ": " << take.frames << " frames at " << take.position
             << ", with margins of " << take.lead_in << " and " << take.lead_out << "\n";
   }
 
   void skip() override {
-    file_.close();
+    file_.reset();
     std::filesystem::remove(path());
     report_ << "skipped a silent pass\n";
   }
 
  private:
+  struct Close {
+    void operator()(std::FILE *file) const { std::fclose(file); }
+  };
+
   std::filesystem::path path() const { return folder_ / ("take-" + std::to_string(number_) + ".wav"); }
 
-  void write(const void *bytes, size_t size) { file_.write(static_cast<const char *>(bytes), size); }
+  [[noreturn]] void fail() const {
+    const int code = errno;
+    throw std::system_error(code, std::generic_category(), "can't save " + path().string());
+  }
+
+  // With "x", a name that's taken is refused, even if another recorder has only just taken it.
+  void create() {
+    for (;; number_++) {
+      file_.reset(std::fopen(path().c_str(), "wbx"));
+      if (file_) return;
+      if (errno != EEXIST) fail();
+    }
+  }
+
+  void write(const void *bytes, size_t size) {
+    if (std::fwrite(bytes, 1, size, file_.get()) != size) fail();
+  }
 
   void write_header(uint64_t audio_size) {
     static_assert(std::endian::native == std::endian::little);
@@ -52,17 +73,17 @@ class TakeFolder : public takes::Sink {
 
     const uint32_t size = audio_size, float_mono = 3 | 1 << 16, four_bytes_of_32_bits = 4 | 32 << 16;
     auto numbers = [&](std::initializer_list<uint32_t> list) { write(list.begin(), 4 * list.size()); };
-    file_ << "RIFF";
+    write("RIFF", 4);
     numbers({36 + size});
-    file_ << "WAVEfmt ";
+    write("WAVEfmt ", 8);
     numbers({16, float_mono, rate_, 4 * rate_, four_bytes_of_32_bits});
-    file_ << "data";
+    write("data", 4);
     numbers({size});
   }
 
   std::filesystem::path folder_;
   uint32_t rate_;
   std::ostream &report_;
-  std::ofstream file_;
+  std::unique_ptr<std::FILE, Close> file_;
   int number_ = 1;
 };
