@@ -21,6 +21,9 @@ diff - dist/readme.txt <<END
 1000 frames at 0
 END
 
+compile hosts/cpp/take_folder_tests.cpp
+dist/take_folder_tests dist/test-takes
+
 compile hosts/cpp/demo.cpp
 rm -rf dist/test-takes
 dist/demo dist/test-takes > dist/demo.txt
