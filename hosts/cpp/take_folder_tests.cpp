@@ -1,10 +1,12 @@
 // Tests the demo's sink on a disk that fills up. It works in the folder that it's given.
 #include <sys/resource.h>
 
+#include <algorithm>
 #include <csignal>
 #include <cstdlib>
 #include <cstring>
 #include <fstream>
+#include <map>
 #include <numeric>
 #include <sstream>
 
@@ -52,7 +54,7 @@ std::string playable(const std::string &wav) {
   return wav.substr(header_size, size);
 }
 
-std::string as_bytes(std::span<const float> samples) {
+std::string bytes_of(std::span<const float> samples) {
   return {reinterpret_cast<const char *>(samples.data()), samples.size_bytes()};
 }
 
@@ -76,10 +78,62 @@ void a_full_disk_leaves_a_take_that_plays(const std::filesystem::path &folder) {
   EXPECT(!try_drain(slicer, disk, room));
 
   // The wrapper hands out 1,024 frames at a time, and there was room for the first lot.
-  EXPECT(playable(contents(folder / "take-1.wav")) == as_bytes(std::span(input).first(1024)));
+  EXPECT(playable(contents(folder / "take-1.wav")) == bytes_of(std::span(input).first(1024)));
 
   slicer.drain(disk);
-  EXPECT(playable(contents(folder / "take-1.wav")) == as_bytes(input));
+  EXPECT(playable(contents(folder / "take-1.wav")) == bytes_of(input));
+}
+
+// Each file's name and contents. The report is under the name "".
+using Results = std::map<std::string, std::string>;
+
+// Records passes of 5, 10 and 15 frames, of which the second is silent. Each drain has only `room`
+// bytes for a file at its first two tries, and all that it needs at the third.
+Results record_with(rlim_t room, const std::filesystem::path &folder) {
+  std::filesystem::remove_all(folder);
+  std::ostringstream report;
+  TakeFolder disk(folder, 48000, report);
+  takes::Slicer slicer({1, 0, 0, 0, 0.0f, 5});
+  std::vector<float> input = counting(30);
+  std::fill_n(input.begin() + 5, 10, 0.0f);
+  slicer.play();
+
+  size_t start = 0;
+  for (size_t end : {5, 15, 30}) {
+    const auto path = folder / (start == 0 ? "take-1.wav" : "take-2.wav");
+    auto drain = [&](size_t saved_until) {
+      if (try_drain(slicer, disk, room) || try_drain(slicer, disk, room)) return;
+
+      // If the recorder gave up now, the take would have all that earlier drains gave it.
+      const auto saved = std::span(input).subspan(start, saved_until - start);
+      EXPECT(playable(contents(path)) == bytes_of(saved));
+      slicer.drain(disk);
+    };
+
+    slicer.record();
+    for (size_t at = start; at < end; at += 5) {
+      slicer.push(std::span(input).subspan(at, 5));
+      drain(at);
+    }
+    slicer.stop_recording();
+    drain(end);
+    start = end;
+  }
+
+  Results results = {{"", report.str()}};
+  for (const auto &file : std::filesystem::directory_iterator(folder)) {
+    results[file.path().filename()] = contents(file);
+  }
+  EXPECT(results.size() == 3);
+  EXPECT(playable(results["take-1.wav"]) == bytes_of(std::span(input).first(5)));
+  EXPECT(playable(results["take-2.wav"]) == bytes_of(std::span(input).last(15)));
+  return results;
+}
+
+void the_disk_may_fill_at_any_byte(const std::filesystem::path &folder) {
+  const rlim_t enough = header_size + 15 * sizeof(float);
+  const Results undisturbed = record_with(enough, folder);
+  for (rlim_t room = 0; room < enough; room++) EXPECT(record_with(room, folder) == undisturbed);
 }
 
 }  // namespace
@@ -87,5 +141,6 @@ void a_full_disk_leaves_a_take_that_plays(const std::filesystem::path &folder) {
 int main(int count, char **arguments) {
   EXPECT(count == 2);
   std::signal(SIGXFSZ, SIG_IGN);
+  the_disk_may_fill_at_any_byte(arguments[1]);
   a_full_disk_leaves_a_take_that_plays(arguments[1]);
 }
