@@ -66,10 +66,12 @@ int main() {
   `clear_loop`, `record` and `stop_recording`. If that's inside a block, push the block in two
   parts. Don't allow for the latency yourself. The library goes round the loop by itself.
 - **Drain after each push.** A push is refused if it would put more than `max_backlog` frames in
-  since the last drain, so audio is never overwritten before it's saved.
+  since the last drain, so audio is never overwritten before it's saved. A drain that throws doesn't
+  count. Keep a block that's refused, with any events after it, and push it again after a drain. If
+  you drop it, every later take will be out of place.
 - **If the sink throws,** so does `drain`, and the next drain repeats that call, so nothing is lost.
   Before it throws, the sink has to undo any part that it did, such as half a write, or the file
-  will have that part twice. Until a drain returns, pushes go on counting toward `max_backlog`.
+  will have that part twice. hosts/cpp/take_folder.hpp shows a way to do that.
 - **The sink may call the slicer,** as to stop the song, but a `drain` from there throws
   `std::logic_error`. It isn't needed, since the running drain goes on until nothing is left.
 - **A take's audio is `lead_in + frames + lead_out` frames long,** so its file starts at

@@ -13,7 +13,7 @@
 #include "take_slicer.hpp"
 
 // Writes each pass to disk as it arrives, as a mono WAV file of floats, and tells `report` where
-// each take goes in the song.
+// each take goes in the song. A call that throws can be repeated, and leaves a file that plays.
 class TakeFolder : public takes::Sink {
  public:
   TakeFolder(std::filesystem::path folder, uint32_t rate, std::ostream &report)
@@ -22,16 +22,23 @@ class TakeFolder : public takes::Sink {
   }
 
   void begin(const takes::Start &) override {
-    create();
+    if (!file_) create();  // A repeat already has its file.
     write_header(0);
+    audio_size_ = 0;
   }
 
-  void audio(std::span<const float> samples) override { write(samples.data(), samples.size_bytes()); }
+  // The size only grows once the whole block is saved, so a repeat writes over any part that was.
+  void audio(std::span<const float> samples) override {
+    const uint64_t new_size = audio_size_ + samples.size_bytes();
+    if (new_size > UINT32_MAX - 36) throw std::runtime_error("the take is too long for a WAV file");
+
+    write_at(header_size + audio_size_, std::as_bytes(samples));
+    write_header(new_size);
+    audio_size_ = new_size;
+  }
 
   void keep(const takes::Take &take) override {
-    if (std::fseek(file_.get(), 0, SEEK_SET) != 0) fail();
-    write_header((take.lead_in + take.frames + take.lead_out) * sizeof(float));
-    if (std::fclose(file_.release()) != 0) fail();
+    if (file_ && std::fclose(file_.release()) != 0) fail();
     report_ << path().filename().string() << ": " << take.frames << " frames at " << take.position
             << ", with margins of " << take.lead_in << " and " << take.lead_out << "\n";
   }
@@ -43,6 +50,8 @@ class TakeFolder : public takes::Sink {
   }
 
  private:
+  static constexpr uint64_t header_size = 44;
+
   struct Close {
     void operator()(std::FILE *file) const { std::fclose(file); }
   };
@@ -58,32 +67,37 @@ class TakeFolder : public takes::Sink {
   void create() {
     for (;; number_++) {
       file_.reset(std::fopen(path().c_str(), "wbx"));
-      if (file_) return;
+      if (file_) break;
       if (errno != EEXIST) fail();
     }
+
+    // A buffer would put off a failure until a later call, when the audio can't be given again.
+    std::setbuf(file_.get(), nullptr);
   }
 
-  void write(const void *bytes, size_t size) {
-    if (std::fwrite(bytes, 1, size, file_.get()) != size) fail();
+  void write_at(uint64_t offset, std::span<const std::byte> bytes) {
+    if (std::fseek(file_.get(), offset, SEEK_SET) != 0) fail();
+    if (std::fwrite(bytes.data(), 1, bytes.size(), file_.get()) != bytes.size()) fail();
   }
 
-  void write_header(uint64_t audio_size) {
+  void write_header(uint32_t size) {
     static_assert(std::endian::native == std::endian::little);
-    if (audio_size > UINT32_MAX - 36) throw std::runtime_error("the take is too long for a WAV file");
-
-    const uint32_t size = audio_size, float_mono = 3 | 1 << 16, four_bytes_of_32_bits = 4 | 32 << 16;
-    auto numbers = [&](std::initializer_list<uint32_t> list) { write(list.begin(), 4 * list.size()); };
-    write("RIFF", 4);
-    numbers({36 + size});
-    write("WAVEfmt ", 8);
-    numbers({16, float_mono, rate_, 4 * rate_, four_bytes_of_32_bits});
-    write("data", 4);
-    numbers({size});
+    auto tag = [](const char *name) {
+      return uint32_t(name[0] | name[1] << 8 | name[2] << 16 | name[3] << 24);
+    };
+    const uint32_t float_mono = 3 | 1 << 16, four_bytes_of_32_bits = 4 | 32 << 16;
+    const uint32_t header[header_size / 4] = {
+        tag("RIFF"), 36 + size, tag("WAVE"),
+        tag("fmt "), 16, float_mono, rate_, 4 * rate_, four_bytes_of_32_bits,
+        tag("data"), size,
+    };
+    write_at(0, std::as_bytes(std::span(header)));
   }
 
   std::filesystem::path folder_;
   uint32_t rate_;
   std::ostream &report_;
   std::unique_ptr<std::FILE, Close> file_;
+  uint64_t audio_size_ = 0;
   int number_ = 1;
 };
