@@ -39,6 +39,14 @@ END
 [ "$(od -An -t x4 -j $((44 + 479 * 4)) -N 8 dist/test-takes/take-1.wav | tr -d ' ')" = 000000003f000000 ]
 [ "$(wc -c < dist/test-takes/take-3.wav)" -eq $((44 + 96960 * 4)) ]
 
+# The report is the only record of where each take goes, so losing it is a failure.
+if [ -e /dev/full ]; then
+  status=0
+  dist/demo dist/test-takes/unreported > /dev/full 2> /dev/null || status=$?
+  rm -r dist/test-takes/unreported
+  [ "$status" -eq 1 ]
+fi
+
 # A second session in the same folder overwrites none of the first one's takes.
 echo "an earlier take" > dist/test-takes/take-2.wav
 dist/demo dist/test-takes > /dev/null
