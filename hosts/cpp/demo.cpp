@@ -73,6 +73,7 @@ int main(int count, char **arguments) {
 
   try {
     record_session(arguments[1]);
+    if (!std::cout.flush()) throw std::runtime_error("can't print where the takes go");
   } catch (const std::exception &error) {
     std::cerr << "demo: " << error.what() << "\n";
     return 1;
