@@ -10,6 +10,11 @@
   disk, and ends with a verdict: keep it as a take, or skip it.
 - **What is silence?** Here, a pass in which no sample of any channel is beyond `silence_level`.
   One click is enough to keep a pass.
+- **Which comes first at a loop's end, going round or a change to the loop?** Here, going round. A
+  recorder that does it the other way has to `jump` after the change, as README.md says, or its
+  takes are out of place with no warning. `set_loop` and `clear_loop` could require the position.
+- **Should the library help a sink to repeat a write?** Here the sink has to undo half a write
+  itself, or the take is kept with that part twice. `Sink::audio` could be given the block's offset.
 
 ## Rules that must always hold
 1. What I played is what's in the take. Kept audio is never altered.

@@ -65,6 +65,10 @@ int main() {
 - **Report each event at the frame where the output changes:** `play`, `stop`, `jump`, `set_loop`,
   `clear_loop`, `record` and `stop_recording`. If that's inside a block, push the block in two
   parts. Don't allow for the latency yourself. The library goes round the loop by itself.
+- **After you change the loop, `jump` to the next position that you'll play.** That cuts nothing if
+  the library agrees, and it may not if the change comes exactly at a loop's end. It goes back as
+  soon as the loop's last frame is pushed, so a loop that's cleared then has already gone round, and
+  one that's set to end where the playhead is has already been passed.
 - **Drain after each push.** A push is refused if it would put more than `max_backlog` frames in
   since the last drain, so audio is never overwritten before it's saved. A drain that throws doesn't
   count. Keep a block that's refused, with any events after it, and push it again after a drain. If

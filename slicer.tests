@@ -79,6 +79,35 @@ test "with no latency or margin, a pass waits for one frame to show that it's ov
   expect recorder.places() == [(0, 13)]
 }
 
+test "a loop that's cleared at its end has gone round, unless a jump says where the song is" {
+  has_jump = each(false, true)
+  var recorder = recording(mono)
+  recorder.slicer.set_loop(0, 10)
+  recorder.perform(10)
+  recorder.slicer.clear_loop()
+  if has_jump { recorder.slicer.jump(10) }
+  recorder.perform(15)
+  recorder.slicer.stop()
+  recorder.perform(5)
+
+  expected: List<(Int, Int)> = if has_jump { [(0, 25)] } else { [(0, 10), (0, 15)] }
+  expect recorder.places() == expected
+}
+
+test "a loop that's set to end at the playhead is passed, unless a jump says where the song is" {
+  has_jump = each(false, true)
+  var recorder = recording(mono)
+  recorder.perform(10)
+  recorder.slicer.set_loop(0, 10)
+  if has_jump { recorder.slicer.jump(0) }
+  recorder.perform(15)
+  recorder.slicer.stop()
+  recorder.perform(5)
+
+  expected: List<(Int, Int)> = if has_jump { [(0, 10), (0, 10), (0, 5)] } else { [(0, 25)] }
+  expect recorder.places() == expected
+}
+
 test "a late Record has the audio that it reached for, and a margin before that" {
   var recorder = Recorder(Settings { ..mono, latency: 0, reach_back: 20 })
   recorder.slicer.play()
