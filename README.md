@@ -136,6 +136,8 @@ latency and for when each event happened, and they don't cover running out of me
 - The C++ wrapper and the demo: that each call reaches the right function, and that a sink which
   throws, or calls the slicer, is given everything once. Undoing half a write is up to your sink,
   and nothing checks it.
+- The demo's sink: that it overwrites no take, and survives a disk that fills at any byte.
+- That a slicer which is too big for memory throws, and doesn't end the process.
 - That a NaN keeps its payload bits, since the proofs count all NaNs as one value.
 - Which settings are accepted, and which problem a refusal names.
 - That passes which a late Record can no longer reach are forgotten, so they don't fill memory.
