@@ -6,14 +6,14 @@ pub const max_position = 1 << 60
 
 pub type Position = Int where -max_position <= it <= max_position
 
-// The frame at `start` is in the loop, and the one at `end` isn't.
-pub data Loop { start: Position, end: Position } where start < end
+// A stretch of the song. The position `start` is in it, and `end` isn't.
+pub data Span { start: Position, end: Position } where start < end
 
 // `position` is that of the next frame to be played.
-pub data Playhead { position: Int = 0, region: Loop? = none }
+pub data Playhead { position: Int = 0, region: Span? = none }
 
 // Returns the position that's played after this one.
-pub spec fn successor(position: Int, region: Loop?) -> Int {
+pub spec fn successor(position: Int, region: Span?) -> Int {
   if region is some(looped) and position + 1 == looped.end { looped.start } else { position + 1 }
 }
 

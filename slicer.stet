@@ -9,7 +9,7 @@ must only panic explicitly
 
 part proofs/slicer
 
-import ./playhead { Loop, Playhead, Position }
+import ./playhead { Playhead, Position, Span }
 import ./tape { Tape }
 import ./timeline { Pass, Timeline, all_are, follows }
 
@@ -268,7 +268,7 @@ export fn Slicer.set_loop(edit self, start: Int, end: Int) fails Problem {
   loop_start = Position.of(start) else fail :bad_position
   loop_end = Position.of(end) else fail :bad_position
   if loop_end <= loop_start { fail :empty_loop }
-  @timeline.set_loop(Loop { start: loop_start, end: loop_end })
+  @timeline.set_loop(Span { start: loop_start, end: loop_end })
 }
 
 export fn Slicer.clear_loop(edit self) {

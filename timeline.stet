@@ -3,7 +3,7 @@
 // Time here is the output's: frame n is the nth frame that the device played. Nothing in this
 // module knows about audio or latency.
 
-import ./playhead { Loop, Playhead, Position, max_position, successor }
+import ./playhead { Playhead, Position, Span, max_position, successor }
 
 // The frames from `start` up to `end` played consecutive positions of the song, from `position` on.
 pub data Pass { start: Size, end: Size, position: Int }
@@ -154,7 +154,7 @@ pub fn Timeline.stop(edit self) {
 
 pub fn Timeline.jump(edit self, position: Position) { @playhead.position = position }
 
-pub fn Timeline.set_loop(edit self, region: Loop?) { @playhead.region = region }
+pub fn Timeline.set_loop(edit self, region: Span?) { @playhead.region = region }
 
 pub fn Timeline.record(edit self) {
   claim @is_recording and @song == old @song

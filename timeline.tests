@@ -20,14 +20,14 @@ fn recording_from(position: Position) -> Timeline {
 
 test "each time round the loop is a pass, and the last ends at Stop" {
   var timeline = recording_from(96)
-  timeline.set_loop(Loop { start: 100, end: 110 })
+  timeline.set_loop(Span { start: 100, end: 110 })
   timeline.advance(27)
   expect timeline.passes() == [(0, 14, 96), (14, 24, 100), (24, 27, 100)]
 }
 
 test "stopping on the seam leaves no empty pass" {
   var timeline = recording_from(100)
-  timeline.set_loop(Loop { start: 100, end: 110 })
+  timeline.set_loop(Span { start: 100, end: 110 })
   timeline.advance(20)
   expect timeline.passes() == [(0, 10, 100), (10, 20, 100)]
 }
@@ -70,7 +70,7 @@ test "a pass is visible while it grows, and a second Record changes nothing" {
 fn pressed_late(after: Size, reach_back: Size) -> Timeline {
   var timeline = Timeline(reach_back)
   timeline.advance(50)
-  timeline.set_loop(Loop { start: 0, end: 10 })
+  timeline.set_loop(Span { start: 0, end: 10 })
   timeline.play()
   timeline.advance(after)
   timeline.record()
@@ -113,7 +113,7 @@ test "Record doesn't reach across Stop" {
 
 test "passes that are out of reach are forgotten" {
   var timeline = Timeline(reach_back: 25)
-  timeline.set_loop(Loop { start: 0, end: 10 })
+  timeline.set_loop(Span { start: 0, end: 10 })
   timeline.play()
   timeline.advance(10_000)
   expect timeline.recent.size == 2
