@@ -9,6 +9,17 @@ pub type Position = Int where -max_position <= it <= max_position
 // A stretch of the song. The position `start` is in it, and `end` isn't.
 pub data Span { start: Position, end: Position } where start < end
 
+pub fn Span.has(self, position: Int) -> Bool { @start <= position < @end }
+
+// Returns how many of the `frames` positions from `position` on come before an edge of the span.
+pub fn Span.frames_until_edge(self, position: Int, frames: Size) -> Size {
+  require frames > 0, -max_position <= position
+
+  if position >= @end { return frames }
+  edge = if position < @start { @start } else { @end }
+  min(frames, edge - position)
+}
+
 // `position` is that of the next frame to be played.
 pub data Playhead { position: Int = 0, region: Span? = none }
 

@@ -23,3 +23,10 @@ test "a loop that's already behind it is ignored" {
   var playhead = looping_at(start)
   expect playhead.advance(50) == 50 and playhead.position == start + 50
 }
+
+test "a span's edges are at its start and its end" {
+  span = Span { start: 10, end: 20 }
+  expect [9, 10, 19, 20].map(position => span.has(position)) == [false, true, true, false]
+  expect [9, 10, 19, 20].map(position => span.frames_until_edge(position, 50)) == [1, 10, 1, 50]
+  expect span.frames_until_edge(each(0, 10), 3) == 3
+}

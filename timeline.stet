@@ -40,6 +40,9 @@ pub type Timeline {
   pub readonly is_playing: Bool = false,
   pub readonly is_recording: Bool = false,
 
+  // If there's a punch range, the frames that are played outside it are in no pass.
+  pub readonly punch: Span? = none,
+
   // Recorded passes that are over, oldest first.
   recorded: Deque<Pass> = Deque(),
 
@@ -156,6 +159,8 @@ pub fn Timeline.jump(edit self, position: Position) { @playhead.position = posit
 
 pub fn Timeline.set_loop(edit self, region: Span?) { @playhead.region = region }
 
+pub fn Timeline.set_punch(edit self, range: Span?) { @punch = range }
+
 pub fn Timeline.record(edit self) {
   claim @is_recording and @song == old @song
 
@@ -267,16 +272,19 @@ spec fn position_at(song: [Int?], frame: Int, playhead: Playhead) -> Int? {
   if 0 <= frame < song.size { song[frame] } else { playhead.position }
 }
 
-// Plays up to `frames` frames, as far as the end of the loop.
+// Plays up to `frames` frames, as far as the end of the loop or an edge of the punch range.
 fn Timeline.play_in_order(edit self, frames: Size) {
   require frames > 0, @now() + frames <= 1 << 56
   proved require @is_playing
   claim old @now() < @now() <= old @now() + frames and old @song == @song[..old @now()]
   claim follows(@song, old @now(), old @playhead.position, @playhead)
 
-  // A pass only ends once a frame is played out of order, so a jump that goes nowhere cuts nothing.
   first = @playhead.position
-  if first != @current.position + (@current.end - @current.start) {
+  is_in_range = @punch?.has(first) else true
+
+  // A pass only ends once a frame is played out of order or out of range. So a jump that goes
+  // nowhere cuts nothing, and nor does a change of range that leaves no frame out.
+  if not is_in_range or first != @current.position + (@current.end - @current.start) {
     if @current.start < @current.end {
       if @is_recording { @recorded.push_back(@current) } else { @recent.push_back(@current) }
     }
@@ -285,8 +293,9 @@ fn Timeline.play_in_order(edit self, frames: Size) {
     @recent_start = proof_only(if @is_recording { @current.end } else { @recent_start })
   }
 
-  played = @playhead.advance(frames)
+  played = @playhead.advance(@punch?.frames_until_edge(first, frames) else frames)
   @current.end += played
+  if not is_in_range { @current = @current.since(@current.end) }
   @song = proof_only(@song + range_list(first, first + played).map(position => some(position)))
   @wanted = proof_only(@wanted + repeated(@is_recording, played))
 }

@@ -118,3 +118,53 @@ test "passes that are out of reach are forgotten" {
   timeline.advance(10_000)
   expect timeline.recent.size == 2
 }
+
+test "only the frames in the punch range are in a pass" {
+  var timeline = recording_from(0)
+  timeline.set_loop(Span { start: 0, end: 10 })
+  timeline.set_punch(Span { start: 3, end: 5 })
+  timeline.advance(24)
+  expect timeline.playhead.position == 4
+  expect timeline.passes() == [(3, 5, 3), (13, 15, 3), (23, 24, 3)]
+}
+
+test "a change of range at the range's end only cuts a pass if it leaves a frame out" {
+  start = each(5, 6)
+  var timeline = recording_from(0)
+  timeline.set_punch(Span { start: 3, end: 5 })
+  timeline.advance(5)
+  timeline.set_punch(Span { start, end: 8 })
+  timeline.advance(5)
+
+  expected: List<(Int, Int, Int)> = if start == 5 { [(3, 8, 3)] } else { [(3, 5, 3), (6, 8, 6)] }
+  expect timeline.passes() == expected
+}
+
+test "a late Record finds no frame that was out of range, even once the range is cleared" {
+  var timeline = Timeline(reach_back: 30)
+  timeline.set_punch(Span { start: 3, end: 5 })
+  timeline.play()
+  timeline.advance(8)
+  timeline.set_punch(none)
+  timeline.advance(2)
+  timeline.record()
+  expect timeline.passes() == [(3, 5, 3), (8, 10, 8)]
+}
+
+test "a rehearsal with a range keeps only the passes that are in reach" {
+  var timeline = Timeline(reach_back: 25)
+  timeline.set_loop(Span { start: 0, end: 10 })
+  timeline.set_punch(Span { start: 3, end: 5 })
+  timeline.play()
+  timeline.advance(10_000)
+  expect timeline.recent.size == 2
+
+  // They're forgotten even if the song never comes into the range again.
+  timeline.set_punch(Span { start: 50, end: 60 })
+  timeline.advance(25)
+  expect timeline.recent.is_empty()
+
+  timeline.record()
+  timeline.advance(10_000)
+  expect timeline.recent.is_empty() and timeline.first() is none
+}
