@@ -22,6 +22,8 @@ pub type Call =
   | jump(Int)
   | set_loop(Int, Int)
   | clear_loop
+  | set_punch(Int, Int)
+  | clear_punch
   | record
   | stop_recording
   | finish
@@ -42,6 +44,8 @@ pub fn make_call(edit slicer: Slicer, call: Call, edit samples: [F32]) {
     :jump(position) => slicer.jump(position)
     :set_loop(start, end) => slicer.set_loop(start, end)
     :clear_loop => slicer.clear_loop()
+    :set_punch(start, end) => slicer.set_punch(start, end)
+    :clear_punch => slicer.clear_punch()
     :record => slicer.record()
     :stop_recording => slicer.stop_recording()
     :finish => slicer.finish()

@@ -48,6 +48,7 @@ pub type Problem =
   | backlog_full
   | finished
   | no_room
+  | empty_range
 
 // A pass whose audio is about to be read. Its first `lead_in` frames come before `position`.
 pub data Start { position: Int, lead_in: Size }
@@ -184,7 +185,7 @@ fn Slicer.is_cutting(self, cut: Take) -> Bool {
 // Returns how many frames have been pushed.
 fn Slicer.now(self) -> Size { @timeline.now() }
 
-// Makes a slicer that's stopped at position 0, with no loop.
+// Makes a slicer that's stopped at position 0, with no loop and no punch range.
 export fn Slicer.new(settings: Settings) -> Slicer fails Problem {
   claim succeeds == settings.is_valid()
 
@@ -277,8 +278,20 @@ export fn Slicer.clear_loop(edit self) {
   @timeline.set_loop(none)
 }
 
+// From now on, a frame that's played can only be recorded if its position is from `start` up to
+// `end`. This doesn't move the playhead, or turn Record on or off.
+export fn Slicer.set_punch(edit self, start: Int, end: Int) fails Problem {
+  range_start = Position.of(start) else fail :bad_position
+  range_end = Position.of(end) else fail :bad_position
+  if range_end <= range_start { fail :empty_range }
+  @timeline.set_punch(Span { start: range_start, end: range_end })
+}
+
+export fn Slicer.clear_punch(edit self) { @timeline.set_punch(none) }
+
 // Starts recording, from `reach_back` frames ago. It doesn't reach to before Play, or into what's
-// already recorded. If the song is stopped, the first take begins at Play.
+// already recorded, and it leaves out what was played outside the punch range of its time. If the
+// song is stopped, the first take begins at Play.
 export fn Slicer.record(edit self) {
   spec start = old max(@timeline.playing_since, @now() - @settings.reach_back)
 

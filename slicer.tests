@@ -210,3 +210,128 @@ test "bad settings are refused" {
   expect Slicer(Settings { ..mono, silence_level: level }) fails :bad_settings
   expect Slicer(Settings { ..mono, max_backlog: each(0, bad) }) fails :bad_settings
 }
+
+// A stopped recorder with a loop from 0 to 100, and a punch range from 30 to 50.
+fn punching(reach_back: Int = 40, latency: Int = 3, margin: Int = 2) -> Recorder {
+  var recorder = Recorder(Settings { ..mono, latency, margin, reach_back, silence_level: 0.0 })
+  recorder.slicer.set_loop(0, 100)
+  recorder.slicer.set_punch(30, 50)
+  recorder
+}
+
+fn Recorder.roll(edit self, frames: Size) {
+  @slicer.record()
+  @slicer.play()
+  @perform(frames)
+}
+
+fn Recorder.end_session(edit self) {
+  @slicer.stop()
+  @perform(5)
+}
+
+// Returns where each take starts and ends in the song.
+fn Recorder.stretches(self) -> List<(Int, Int)> {
+  @saved.map(saved => (saved.cut.position, saved.cut.position + saved.cut.frames))
+}
+
+test "each time round gives a take of the range, as soon as its lead-out is in" {
+  var recorder = punching()
+  recorder.roll(54)
+  expect recorder.saved.is_empty()
+  recorder.perform(1)
+  expect recorder.saved.size == 1
+  recorder.perform(185)
+  recorder.end_session()
+
+  expect recorder.stretches() == [(30, 50), (30, 50), (30, 40)]
+  expect recorder.saved.map(saved => saved.cut.input_frame) == [33, 133, 233]
+  expect recorder.saved.all(saved => saved.cut.lead_in == 2 and saved.cut.lead_out == 2)
+  expect recorder.saved.map(saved => saved.samples)
+    == [counting(32, 55), counting(132, 155), counting(232, 245)]
+  expect recorder.skipped == 0
+}
+
+test "with no latency or margin, a pass at the range's end waits for one frame, as at a seam" {
+  var recorder = punching(latency: 0, margin: 0)
+  recorder.roll(50)
+  expect recorder.saved.is_empty()
+  recorder.perform(1)
+  expect recorder.stretches() == [(30, 50)]
+}
+
+test "playing along outside the range doesn't keep a pass" {
+  var recorder = punching()
+  recorder.roll(133)
+  expect recorder.saved.size == 1 and recorder.skipped == 0
+  recorder.feed(List.filled(20, F32(0)))
+  recorder.perform(47)
+  recorder.end_session()
+  expect recorder.stretches() == [(30, 50)] and recorder.skipped == 1
+}
+
+test "a late Record's reach counts the frames outside the range too" {
+  var recorder = punching(reach_back: 100)
+  recorder.slicer.play()
+  recorder.perform(135)
+  recorder.roll(25)
+  recorder.end_session()
+  expect recorder.stretches() == [(35, 50), (30, 50)]
+}
+
+test "a late Record judges each frame by the range of its own time" {
+  var recorder = punching()
+  recorder.slicer.play()
+  recorder.perform(60)
+  recorder.slicer.set_punch(70, 80)
+  recorder.roll(40)
+  recorder.end_session()
+  expect recorder.stretches() == [(30, 50), (70, 80)]
+}
+
+test "a new range only cuts a pass where it leaves a frame out" {
+  var recorder = punching()
+  recorder.roll(40)
+  recorder.slicer.set_punch(35, 70)
+  recorder.perform(110)
+  recorder.slicer.set_punch(80, 90)
+  recorder.perform(50)
+  recorder.end_session()
+  expect recorder.stretches() == [(30, 70), (35, 50), (80, 90)]
+}
+
+test "a range may run past the loop's end, and one that's refused doesn't replace it" {
+  var recorder = punching()
+  recorder.slicer.set_punch(90, 120)
+  expect recorder.slicer.set_punch(50, 50) fails :empty_range
+  expect recorder.slicer.set_punch(60, 50) fails :empty_range
+  expect recorder.slicer.set_punch(0, (1 << 60) + 1) fails :bad_position
+  expect recorder.slicer.set_punch(-(1 << 60) - 1, 0) fails :bad_position
+  recorder.roll(200)
+  recorder.end_session()
+  expect recorder.stretches() == [(90, 100), (90, 100)]
+}
+
+test "a range may reach the limits of the song" {
+  var recorder = punching()
+  recorder.slicer.set_punch(-(1 << 60), 1 << 60)
+  recorder.slicer.jump(-(1 << 60))
+  recorder.roll(5)
+  recorder.slicer.jump((1 << 60) - 3)
+  recorder.perform(10)
+  recorder.end_session()
+  expect recorder.places() == [(-(1 << 60), 5), ((1 << 60) - 3, 3)]
+}
+
+test "the range stays through Stop, a jump, a change of loop and the end of a recording" {
+  var recorder = punching(reach_back: 0)
+  recorder.roll(10)
+  recorder.slicer.stop_recording()
+  recorder.end_session()
+  recorder.slicer.jump(20)
+  recorder.slicer.set_loop(10, 90)
+  recorder.slicer.clear_loop()
+  recorder.roll(200)
+  recorder.end_session()
+  expect recorder.stretches() == [(30, 50)]
+}

@@ -58,39 +58,50 @@ using Places = std::vector<std::pair<int64_t, int64_t>>;
 
 // A cable runs from the output to the input, and each sample of the song is its own position. So
 // every sample of a take says where it belongs.
-void a_loopback_lands_on_its_own_position() {
-  const int64_t latency = 137, margin = 16;
-  takes::Slicer slicer(settings(1, latency, margin));
-  Memory disk;
-  std::deque<float> cable(latency, 0.0f);
-  auto run = [&](int frames) {
+struct Loopback {
+  Loopback(int64_t latency, int64_t margin)
+      : margin(margin), slicer(settings(1, latency, margin)), cable(latency, 0.0f) {}
+
+  void run(int frames) {
     for (int i = 0; i < frames; i++) {
       cable.push_back(float(slicer.position()));
       slicer.push({&cable.front(), 1});
       cable.pop_front();
       slicer.drain(disk);
     }
-  };
-
-  slicer.jump(900);
-  slicer.set_loop(1000, 1100);
-  slicer.record();
-  slicer.play();
-  run(350);
-  slicer.jump(5000);
-  run(30);
-  slicer.stop();
-  run(latency + margin);
-
-  const std::pair<int64_t, int64_t> places[] = {{900, 200}, {1000, 100}, {1000, 50}, {5000, 30}};
-  EXPECT(disk.saved.size() == std::size(places));
-  for (size_t n = 0; n < disk.saved.size(); n++) {
-    const auto &[take, samples] = disk.saved[n];
-    EXPECT(std::pair(take.position, take.frames) == places[n]);
-    EXPECT(take.lead_in == margin && take.lead_out == margin);
-    EXPECT(std::ssize(samples) == take.frames + 2 * margin);
-    for (int64_t i = 0; i < take.frames; i++) EXPECT(samples[margin + i] == float(take.position + i));
   }
+
+  void expect_takes(const Places &places) const {
+    EXPECT(disk.saved.size() == places.size());
+    for (size_t n = 0; n < disk.saved.size(); n++) {
+      const auto &[take, samples] = disk.saved[n];
+      EXPECT(std::pair(take.position, take.frames) == places[n]);
+      EXPECT(take.lead_in == margin && take.lead_out == margin);
+      EXPECT(std::ssize(samples) == take.frames + 2 * margin);
+      for (int64_t i = 0; i < take.frames; i++) EXPECT(samples[margin + i] == float(take.position + i));
+    }
+  }
+
+  int64_t margin;
+  takes::Slicer slicer;
+  std::deque<float> cable;
+  Memory disk;
+};
+
+void a_loopback_lands_on_its_own_position() {
+  const int64_t latency = 137, margin = 16;
+  Loopback studio(latency, margin);
+  studio.slicer.jump(900);
+  studio.slicer.set_loop(1000, 1100);
+  studio.slicer.record();
+  studio.slicer.play();
+  studio.run(350);
+  studio.slicer.jump(5000);
+  studio.run(30);
+  studio.slicer.stop();
+  studio.run(latency + margin);
+
+  studio.expect_takes({{900, 200}, {1000, 100}, {1000, 50}, {5000, 30}});
 }
 
 // Records round a loop from 100 to 110, with the event 14 frames in. It pushes 17 more frames, checks
@@ -122,6 +133,26 @@ void each_event_does_its_own_job() {
   EXPECT(takes_around(&takes::Slicer::clear_loop, 121) == played_on);
   EXPECT(takes_around(&takes::Slicer::play, 101) == undisturbed);
   EXPECT(takes_around(&takes::Slicer::record, 101) == undisturbed);
+}
+
+// The same cable, with a range that's replaced and then cleared while its audio is on its way in.
+void a_punched_loopback_lands_on_its_own_position() {
+  const int64_t latency = 137, margin = 16;
+  Loopback studio(latency, margin);
+  studio.slicer.jump(1000);
+  studio.slicer.set_loop(1000, 1100);
+  studio.slicer.set_punch(1030, 1050);
+  studio.slicer.record();
+  studio.slicer.play();
+  studio.run(140);
+  studio.slicer.set_punch(1070, 1080);
+  studio.run(80);
+  studio.slicer.clear_punch();
+  studio.run(90);
+  studio.slicer.stop();
+  studio.run(latency + margin);
+
+  studio.expect_takes({{1030, 20}, {1030, 10}, {1070, 10}, {1020, 80}, {1000, 10}});
 }
 
 // Stet can't tell one NaN from another, so this is the only test of their payloads.
@@ -252,6 +283,7 @@ void a_mistake_is_an_exception_and_not_a_crash() {
   takes::Slicer slicer(settings(2, 0, 0));
   EXPECT(is_refused(slicer_Problem_bad_position, [&] { slicer.jump(INT64_MAX); }));
   EXPECT(is_refused(slicer_Problem_empty_loop, [&] { slicer.set_loop(7, 7); }));
+  EXPECT(is_refused(slicer_Problem_empty_range, [&] { slicer.set_punch(7, 7); }));
   EXPECT(is_refused(slicer_Problem_partial_frame, [&] { slicer.push(std::vector<float>(3)); }));
   EXPECT(is_refused(slicer_Problem_backlog_full, [&] { slicer.push(std::vector<float>(130)); }));
   slicer.push({});
@@ -356,6 +388,8 @@ void no_call_from_the_sink_spoils_a_take() {
       [](auto &slicer, auto &) { slicer.jump(77); },
       [](auto &slicer, auto &) { slicer.set_loop(3, 8); },
       [](auto &slicer, auto &) { slicer.clear_loop(); },
+      [](auto &slicer, auto &) { slicer.set_punch(3, 8); },
+      [](auto &slicer, auto &) { slicer.clear_punch(); },
       [](auto &slicer, auto &) { slicer.record(); },
       [](auto &slicer, auto &) { slicer.stop_recording(); },
       [](auto &slicer, auto &) { slicer.finish(); },
@@ -402,6 +436,7 @@ void no_call_from_the_sink_spoils_a_take() {
 int main() {
   a_loopback_lands_on_its_own_position();
   each_event_does_its_own_job();
+  a_punched_loopback_lands_on_its_own_position();
   every_bit_is_kept();
   only_a_silent_pass_is_skipped();
   a_block_that_fails_leaves_no_hole();
