@@ -17,6 +17,8 @@ type Step =
   | jump(Place)
   | set_loop(Place, Few)
   | clear_loop
+  | set_punch(Place, Few)
+  | clear_punch
   | record
   | stop_recording
   | read(Few, Few)
@@ -32,8 +34,23 @@ data Setup {
   run_out: Few,
 }
 
-// One frame of output. `recording` counts the presses of Record, and is none if it isn't recorded.
-data Played { position: Int?, run: Int, recording: Int? }
+// One frame of output. `recording` counts the presses of Record, and is none if Record was off.
+// `range` is the punch range that was set when it was played.
+data Played { position: Int?, run: Int, recording: Int? = none, range: (Int, Int)? = none }
+
+fn Played.is_recorded(self) -> Bool {
+  position = @position else return false
+  if @range is some((start, end)) and not (start <= position < end) { return false }
+  @recording is not none
+}
+
+// Says whether this frame is in the same pass as the one before it.
+fn Played.continues(self, before: Played) -> Bool {
+  @is_recorded()
+    and before.is_recorded()
+    and @recording == before.recording
+    and @position == before.position.map(position => position + 1)
+}
 
 data Model {
   settings: Settings,
@@ -41,6 +58,7 @@ data Model {
   frames: List<Played> = [],
   position: Int = 0,
   region: (Int, Int)? = none,
+  range: (Int, Int)? = none,
   is_playing: Bool = false,
   stops: Int = 0,
   presses: Int = 0,
@@ -51,11 +69,11 @@ fn Model.push(edit self, samples: [F32]) {
   @input.extend(samples)
   for _ in 0..samples.size / @settings.channels {
     if not @is_playing {
-      @frames.push(Played { position: none, run: @stops, recording: none })
+      @frames.push(Played { position: none, run: @stops })
       continue
     }
 
-    @frames.push(Played { position: @position, run: @stops, recording: @recording })
+    @frames.push(Played { position: @position, run: @stops, recording: @recording, range: @range })
     @position += 1
     if @region is some((start, end)) and @position == end { @position = start }
   }
@@ -85,11 +103,11 @@ fn Model.passes(self) -> List<Take> {
   for heard in @settings.latency..@frames.size {
     played = heard - @settings.latency
     frame = @frames[played]
-    if frame.recording is none { continue }
+    if not frame.is_recorded() { continue }
 
     position = frame.position else panic("only what's played is recorded")
     lead_out = min(@settings.margin, @frames.size - heard - 1)
-    if @frames.get(played - 1) == Played { ..frame, position: position - 1 } {
+    if @frames.get(played - 1) is some(before) and frame.continues(before) {
       edit pass = passes[passes.size - 1]
       pass.frames += 1
       pass.lead_out = lead_out
@@ -108,11 +126,10 @@ fn Model.verdicts_due(self) -> Int {
   var due = 0
   for at in 0..max(0, @frames.size - @settings.latency - @settings.margin) {
     frame = @frames[at]
-    if frame.recording is none { continue }
+    if not frame.is_recorded() { continue }
 
-    position = frame.position else panic("only what's played is recorded")
     may_go_on = match @frames.get(at + 1) {
-      some(next) => next == Played { ..frame, position: position + 1 }
+      some(next) => next.continues(frame)
       none => frame.recording == @recording
     }
 
@@ -179,6 +196,14 @@ fn apply(edit recorder: Recorder, edit model: Model, step: Step) {
       recorder.slicer.clear_loop()
       model.region = none
     }
+    :set_punch(start, length) => {
+      recorder.slicer.set_punch(start, start + length + 1)
+      model.range = (start, start + length + 1)
+    }
+    :clear_punch => {
+      recorder.slicer.clear_punch()
+      model.range = none
+    }
     :record => {
       recorder.slicer.record()
       model.record()
@@ -231,20 +256,44 @@ test "long, busy sessions give the model's takes" {
   var takes = 0
   for seed in 0..150 {
     var rng = random.new(seed)
-    setup = Setup {
-      channels: rng.below(3) + 1,
-      latency: rng.below(10),
-      margin: rng.below(10),
-      reach_back: rng.below(10),
-      spare_backlog: rng.below(10),
-      is_running_at_first: true,
-      run_out: rng.below(10),
-    }
-
+    setup = random_setup(edit rng)
     takes += compare(setup, List.filled_by(200, _ => random_step(edit rng)))
   }
 
   expect takes > 2000
+}
+
+test "long sessions with punching give the model's takes" {
+  var takes = 0
+  for seed in 0..400 {
+    var rng = random.new(seed)
+    setup = random_setup(edit rng)
+    takes += compare(setup, List.filled_by(200, _ => random_punching_step(edit rng)))
+  }
+
+  expect takes > 4000
+}
+
+fn random_setup(edit rng: random.Rng) -> Setup {
+  Setup {
+    channels: rng.below(3) + 1,
+    latency: rng.below(10),
+    margin: rng.below(10),
+    reach_back: rng.below(10),
+    spare_backlog: rng.below(10),
+    is_running_at_first: true,
+    run_out: rng.below(10),
+  }
+}
+
+// The extra jumps bring a song that has run past its loop back to where the ranges are.
+fn random_punching_step(edit rng: random.Rng) -> Step {
+  match rng.below(20) {
+    0..=1 => :set_punch(rng.below(12) - 3, rng.below(10))
+    2 => :clear_punch
+    3..=4 => :jump(rng.below(12) - 3)
+    else => random_step(edit rng)
+  }
 }
 
 fn random_step(edit rng: random.Rng) -> Step {
