@@ -2,7 +2,7 @@
 
 import random
 import ./recorder { Recorder, Saved }
-import ./slicer { Settings, Take }
+import ./slicer { Coverage, Settings, Take }
 
 type Few = Int where 0 <= it <= 9
 type Channels = Int where 1 <= it <= 3
@@ -35,8 +35,14 @@ data Setup {
 }
 
 // One frame of output. `recording` counts the presses of Record, and is none if Record was off.
-// `range` is the punch range that was set when it was played.
-data Played { position: Int?, run: Int, recording: Int? = none, range: (Int, Int)? = none }
+// `range` and `region` are the punch range and the loop that were set when it was played.
+data Played {
+  position: Int?,
+  run: Int,
+  recording: Int? = none,
+  range: (Int, Int)? = none,
+  region: (Int, Int)? = none,
+}
 
 fn Played.is_recorded(self) -> Bool {
   position = @position else return false
@@ -73,7 +79,14 @@ fn Model.push(edit self, samples: [F32]) {
       continue
     }
 
-    @frames.push(Played { position: @position, run: @stops, recording: @recording, range: @range })
+    @frames.push(Played {
+      position: @position,
+      run: @stops,
+      recording: @recording,
+      range: @range,
+      region: @region,
+    })
+
     @position += 1
     if @region is some((start, end)) and @position == end { @position = start }
   }
@@ -113,11 +126,35 @@ fn Model.passes(self) -> List<Take> {
       pass.lead_out = lead_out
     } else {
       lead_in = min(@settings.margin, heard)
-      passes.push(Take { position, frames: 1, lead_in, lead_out, input_frame: heard })
+      passes.push(Take {
+        position,
+        frames: 1,
+        lead_in,
+        lead_out,
+        input_frame: heard,
+        coverage: :free,
+      })
     }
   }
 
-  passes
+  passes.map(cut => Take { ..cut, coverage: @coverage(cut) })
+}
+
+// Finds the last frame of the take's pass, which may not have arrived, and then looks in the take
+// for each position of that frame's passage.
+fn Model.coverage(self, cut: Take) -> Coverage {
+  first = cut.input_frame - @settings.latency
+  var last = first
+  while @frames.get(last + 1) is some(next) and next.continues(@frames[last]) { last += 1 }
+
+  (start, end) = @frames[last].range else @frames[last].region else return :free
+  for position in start..end {
+    if not @frames[first..first + cut.frames].any(frame => frame.position == position) {
+      return :partial
+    }
+  }
+
+  :whole
 }
 
 // Returns how many passes should have their verdict after a drain: those that are known to be over,

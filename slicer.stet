@@ -53,6 +53,11 @@ pub type Problem =
 // A pass whose audio is about to be read. Its first `lead_in` frames come before `position`.
 pub data Start { position: Int, lead_in: Size }
 
+// Whether a take holds every position of its passage, not counting its margins. The passage is the
+// punch range that was set when the last frame of its pass was played, or else the loop of that
+// time. A take is `free` if there was neither.
+pub type Coverage = free | partial | whole
+
 // A pass that's worth keeping. Its audio is `lead_in + frames + lead_out` frames long.
 pub data Take {
   // Where in the song the first frame after the lead-in belongs.
@@ -67,6 +72,9 @@ pub data Take {
 
   // How many frames had been pushed before the first frame after the lead-in.
   input_frame: Size,
+
+  // Whether it has all of the punch range or the loop. A partial take is kept like any other.
+  coverage: Coverage,
 }
 
 // Passes come one at a time and in order, each as `begin`, some `audio`, and then `keep` or `skip`.
@@ -584,5 +592,12 @@ fn take_so_far(pass: Pass, now: Size, settings: Settings) -> Take {
     lead_in: min(settings.margin, start),
     lead_out: min(settings.margin, now - end),
     input_frame: start,
+    coverage: coverage_of(pass.passage, pass.position, pass.position + (end - start)),
   }
+}
+
+// Says how much of a passage there is in the positions from `start` up to `end`.
+fn coverage_of(passage: Span?, start: Int, end: Int) -> Coverage {
+  span = passage else return :free
+  if start <= span.start and span.end <= end { :whole } else { :partial }
 }

@@ -37,7 +37,7 @@ test "a take is moved back by the latency, and has a margin at each end" {
   expect recorder.saved.is_empty()
 
   recorder.perform(1)
-  cut = Take { position: 500, frames: 6, lead_in: 2, lead_out: 2, input_frame: 13 }
+  cut = Take { position: 500, frames: 6, lead_in: 2, lead_out: 2, input_frame: 13, coverage: :free }
   expect recorder.saved == [Saved { cut, samples: counting(12, 21) }]
 }
 
@@ -117,7 +117,7 @@ test "a late Record has the audio that it reached for, and a margin before that"
   recorder.slicer.stop_recording()
   recorder.perform(2)
 
-  cut = Take { position: 80, frames: 25, lead_in: 2, lead_out: 2, input_frame: 80 }
+  cut = Take { position: 80, frames: 25, lead_in: 2, lead_out: 2, input_frame: 80, coverage: :free }
   expect recorder.saved == [Saved { cut, samples: counting(79, 107) }]
 }
 
@@ -153,7 +153,7 @@ test "a margin is short where the input begins or finishes" {
   recorder.slicer.finish()
   recorder.drain()
 
-  cut = Take { position: 0, frames: 4, lead_in: 1, lead_out: 2, input_frame: 1 }
+  cut = Take { position: 0, frames: 4, lead_in: 1, lead_out: 2, input_frame: 1, coverage: :free }
   expect recorder.saved == [Saved { cut, samples: counting(1, 7) }]
 }
 
@@ -230,9 +230,11 @@ fn Recorder.end_session(edit self) {
   @perform(5)
 }
 
-// Returns where each take starts and ends in the song.
-fn Recorder.stretches(self) -> List<(Int, Int)> {
-  @saved.map(saved => (saved.cut.position, saved.cut.position + saved.cut.frames))
+// Returns where each take starts and ends in the song, and whether it's whole.
+fn Recorder.stretches(self) -> List<(Int, Int, Coverage)> {
+  @saved.map(
+    saved => (saved.cut.position, saved.cut.position + saved.cut.frames, saved.cut.coverage)
+  )
 }
 
 test "each time round gives a take of the range, as soon as its lead-out is in" {
@@ -244,7 +246,7 @@ test "each time round gives a take of the range, as soon as its lead-out is in" 
   recorder.perform(185)
   recorder.end_session()
 
-  expect recorder.stretches() == [(30, 50), (30, 50), (30, 40)]
+  expect recorder.stretches() == [(30, 50, :whole), (30, 50, :whole), (30, 40, :partial)]
   expect recorder.saved.map(saved => saved.cut.input_frame) == [33, 133, 233]
   expect recorder.saved.all(saved => saved.cut.lead_in == 2 and saved.cut.lead_out == 2)
   expect recorder.saved.map(saved => saved.samples)
@@ -257,7 +259,7 @@ test "with no latency or margin, a pass at the range's end waits for one frame, 
   recorder.roll(50)
   expect recorder.saved.is_empty()
   recorder.perform(1)
-  expect recorder.stretches() == [(30, 50)]
+  expect recorder.stretches() == [(30, 50, :whole)]
 }
 
 test "playing along outside the range doesn't keep a pass" {
@@ -267,7 +269,7 @@ test "playing along outside the range doesn't keep a pass" {
   recorder.feed(List.filled(20, F32(0)))
   recorder.perform(47)
   recorder.end_session()
-  expect recorder.stretches() == [(30, 50)] and recorder.skipped == 1
+  expect recorder.stretches() == [(30, 50, :whole)] and recorder.skipped == 1
 }
 
 test "a late Record's reach counts the frames outside the range too" {
@@ -276,7 +278,7 @@ test "a late Record's reach counts the frames outside the range too" {
   recorder.perform(135)
   recorder.roll(25)
   recorder.end_session()
-  expect recorder.stretches() == [(35, 50), (30, 50)]
+  expect recorder.stretches() == [(35, 50, :partial), (30, 50, :whole)]
 }
 
 test "a late Record judges each frame by the range of its own time" {
@@ -286,7 +288,7 @@ test "a late Record judges each frame by the range of its own time" {
   recorder.slicer.set_punch(70, 80)
   recorder.roll(40)
   recorder.end_session()
-  expect recorder.stretches() == [(30, 50), (70, 80)]
+  expect recorder.stretches() == [(30, 50, :whole), (70, 80, :whole)]
 }
 
 test "a new range only cuts a pass where it leaves a frame out" {
@@ -297,7 +299,7 @@ test "a new range only cuts a pass where it leaves a frame out" {
   recorder.slicer.set_punch(80, 90)
   recorder.perform(50)
   recorder.end_session()
-  expect recorder.stretches() == [(30, 70), (35, 50), (80, 90)]
+  expect recorder.stretches() == [(30, 70, :whole), (35, 50, :partial), (80, 90, :whole)]
 }
 
 test "a range may run past the loop's end, and one that's refused doesn't replace it" {
@@ -309,7 +311,7 @@ test "a range may run past the loop's end, and one that's refused doesn't replac
   expect recorder.slicer.set_punch(-(1 << 60) - 1, 0) fails :bad_position
   recorder.roll(200)
   recorder.end_session()
-  expect recorder.stretches() == [(90, 100), (90, 100)]
+  expect recorder.stretches() == [(90, 100, :partial), (90, 100, :partial)]
 }
 
 test "a range may reach the limits of the song" {
@@ -333,5 +335,76 @@ test "the range stays through Stop, a jump, a change of loop and the end of a re
   recorder.slicer.clear_loop()
   recorder.roll(200)
   recorder.end_session()
-  expect recorder.stretches() == [(30, 50)]
+  expect recorder.stretches() == [(30, 50, :whole)]
+}
+
+test "with no range, a take's passage is the loop" {
+  var recorder = punching()
+  recorder.slicer.clear_punch()
+  recorder.slicer.jump(-20)
+  recorder.roll(170)
+  recorder.end_session()
+  expect recorder.stretches() == [(-20, 100, :whole), (0, 50, :partial)]
+}
+
+test "with neither range nor loop, a take is free" {
+  var recorder = punching()
+  recorder.slicer.clear_punch()
+  recorder.slicer.clear_loop()
+  recorder.roll(170)
+  recorder.end_session()
+  expect recorder.stretches() == [(0, 170, :free)]
+}
+
+test "a take is partial if the input finished before all of the range arrived" {
+  frames = each(51, 52, 53)
+  var recorder = punching()
+  recorder.roll(frames)
+  recorder.slicer.finish()
+  recorder.drain()
+
+  coverage: Coverage = if frames == 53 { :whole } else { :partial }
+  expect recorder.stretches() == [(30, frames - 3, coverage)]
+  expect recorder.saved[0].cut.lead_out == 0
+}
+
+test "a take that has an end of its passage only in a margin is partial" {
+  var recorder = punching(reach_back: 0)
+  recorder.slicer.play()
+  recorder.perform(31)
+  recorder.roll(118)
+  recorder.end_session()
+  expect recorder.stretches() == [(31, 50, :partial), (30, 49, :partial)]
+}
+
+test "the passage is that of the pass's last frame, even if that frame never arrived" {
+  var recorder = punching()
+  recorder.roll(50)
+  recorder.slicer.set_punch(30, 70)
+  recorder.perform(1)
+  recorder.slicer.set_punch(30, 40)
+  recorder.slicer.finish()
+  recorder.drain()
+  expect recorder.stretches() == [(30, 48, :partial)]
+
+  // Every frame that arrived was played with a range, and the last one with no passage at all.
+  var cleared = punching()
+  cleared.roll(50)
+  cleared.slicer.clear_punch()
+  cleared.slicer.clear_loop()
+  cleared.perform(1)
+  cleared.slicer.finish()
+  cleared.drain()
+  expect cleared.stretches() == [(30, 48, :free)]
+}
+
+test "a loop that's changed after a pass's last frame isn't its passage" {
+  var recorder = punching()
+  recorder.slicer.clear_punch()
+  recorder.roll(100)
+  recorder.slicer.set_loop(0, 200)
+  recorder.perform(100)
+  recorder.slicer.clear_loop()
+  recorder.end_session()
+  expect recorder.stretches() == [(0, 100, :whole), (0, 100, :partial)]
 }

@@ -6,7 +6,8 @@
 import ./playhead { Playhead, Position, Span, max_position, successor }
 
 // The frames from `start` up to `end` played consecutive positions of the song, from `position` on.
-pub data Pass { start: Size, end: Size, position: Int }
+// `passage` is the punch range, or else the loop, that was set when the last of them was played.
+pub data Pass { start: Size, end: Size, position: Int, passage: Span? = none }
   where start <= end and -max_position <= position <= max_position + start
 
 // Returns the part of a pass that isn't before frame `start`.
@@ -14,7 +15,7 @@ fn Pass.since(self, start: Int) -> Pass {
   require start <= @end
 
   if start <= @start { return self }
-  Pass { start, end: @end, position: @position + (start - @start) }
+  Pass { ..self, start, position: @position + (start - @start) }
 }
 
 // Each frame of the pass did play the position that the pass gives it.
@@ -295,6 +296,7 @@ fn Timeline.play_in_order(edit self, frames: Size) {
 
   played = @playhead.advance(@punch?.frames_until_edge(first, frames) else frames)
   @current.end += played
+  @current.passage = @punch else @playhead.region
   if not is_in_range { @current = @current.since(@current.end) }
   @song = proof_only(@song + range_list(first, first + played).map(position => some(position)))
   @wanted = proof_only(@wanted + repeated(@is_recording, played))

@@ -14,6 +14,7 @@
 
 namespace takes {
 
+using Coverage = slicer_Coverage;
 using Settings = slicer_Settings;
 using Start = slicer_Start;
 using Take = slicer_Take;

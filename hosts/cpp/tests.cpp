@@ -153,6 +153,11 @@ void a_punched_loopback_lands_on_its_own_position() {
   studio.run(latency + margin);
 
   studio.expect_takes({{1030, 20}, {1030, 10}, {1070, 10}, {1020, 80}, {1000, 10}});
+  for (size_t n = 0; n < studio.disk.saved.size(); n++) {
+    const bool is_whole = n == 0 || n == 2;
+    EXPECT(studio.disk.saved[n].take.coverage ==
+           (is_whole ? slicer_Coverage_whole : slicer_Coverage_partial));
+  }
 }
 
 // Stet can't tell one NaN from another, so this is the only test of their payloads.
@@ -173,6 +178,7 @@ void every_bit_is_kept() {
   slicer.drain(disk);
 
   EXPECT(disk.saved.size() == 1 && disk.saved[0].samples.size() == input.size());
+  EXPECT(disk.saved[0].take.coverage == slicer_Coverage_free);
   EXPECT(std::memcmp(disk.saved[0].samples.data(), input.data(), input.size() * sizeof(float)) == 0);
 }
 
