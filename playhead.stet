@@ -13,7 +13,9 @@ pub fn Span.has(self, position: Int) -> Bool { @start <= position < @end }
 
 // Returns how many of the `frames` positions from `position` on come before an edge of the span.
 pub fn Span.frames_until_edge(self, position: Int, frames: Size) -> Size {
-  require frames > 0, -max_position <= position
+  require frames > 0, -max_position <= position <= 2 * max_position
+  claim 0 < result <= frames
+  claim every later in position..position + result { @has(later) == @has(position) }
 
   if position >= @end { return frames }
   edge = if position < @start { @start } else { @end }

@@ -128,6 +128,11 @@ pub type Slicer {
     identical(@tape.input, old @tape.input) and @timeline.song == old @timeline.song
   }
 
+  claim every pub method except [push] {
+    @timeline.recordable == old @timeline.recordable
+      and @timeline.passages == old @timeline.passages
+  }
+
   claim every pub method except [push, record] { @timeline.wanted == old @timeline.wanted }
 
   claim every pub method except [stop_recording, stop, finish] {
@@ -161,6 +166,8 @@ pub type Slicer {
   claim every pub method except [set_loop, clear_loop] {
     @timeline.playhead.region == old @timeline.playhead.region
   }
+
+  claim every pub method except [set_punch, clear_punch] { @timeline.punch == old @timeline.punch }
 
 // Returns the samples that were pushed for the input frames from `start` up to `end`.
 spec fn Slicer.input(self, start: Int, end: Int) -> [F32] {
@@ -204,6 +211,7 @@ export fn Slicer.new(settings: Settings) -> Slicer fails Problem {
       and result.backlog == 0
       and result.begun is none
       and result.timeline.playhead == Playhead { position: 0, region: none }
+      and result.timeline.punch is none
       and not result.timeline.is_playing
       and not result.timeline.is_recording
       and result.timeline.endings.is_empty()
@@ -289,13 +297,24 @@ export fn Slicer.clear_loop(edit self) {
 // From now on, a frame that's played can only be recorded if its position is from `start` up to
 // `end`. This doesn't move the playhead, or turn Record on or off.
 export fn Slicer.set_punch(edit self, start: Int, end: Int) fails Problem {
+  claim succeeds == (is_position(start) and is_position(end) and start < end)
+  claim if fails { identical(self, old self) }
+
+  claim if succeeds {
+    @timeline.punch is some(range) and range.start == start and range.end == end
+  }
+
   range_start = Position.of(start) else fail :bad_position
   range_end = Position.of(end) else fail :bad_position
   if range_end <= range_start { fail :empty_range }
   @timeline.set_punch(Span { start: range_start, end: range_end })
 }
 
-export fn Slicer.clear_punch(edit self) { @timeline.set_punch(none) }
+export fn Slicer.clear_punch(edit self) {
+  claim @timeline.punch is none
+
+  @timeline.set_punch(none)
+}
 
 // Starts recording, from `reach_back` frames ago. It doesn't reach to before Play, or into what's
 // already recorded, and it leaves out what was played outside the punch range of its time. If the
@@ -306,7 +325,8 @@ export fn Slicer.record(edit self) {
   claim terminates
   claim @timeline.is_recording
   claim every frame in 0..@now() {
-    @timeline.wanted[frame] == (old @timeline.wanted[frame] or frame >= start)
+    @timeline.wanted[frame]
+      == (old @timeline.wanted[frame] or (frame >= start and @timeline.recordable[frame]))
   }
 
   @timeline.record()
@@ -345,7 +365,14 @@ export fn Slicer.push(edit self, samples: [F32]) fails Problem {
   // The past stays as it was, and the new frames follow the transport.
   claim before.song == @timeline.song[..before.now()]
     and before.wanted == @timeline.wanted[..before.now()]
-  claim all_are(@timeline.wanted, before.now(), @now(), before.is_playing and before.is_recording)
+  claim before.recordable == @timeline.recordable[..before.now()]
+    and before.passages == @timeline.passages[..before.now()]
+  claim @timeline.is_judged_since(before.now())
+
+  // With no range, that means that they're all wanted if the song is being recorded.
+  claim if before.punch is none or not before.is_playing {
+    all_are(@timeline.wanted, before.now(), @now(), before.is_playing and before.is_recording)
+  }
 
   claim if before.is_playing {
     follows(@timeline.song, before.now(), before.playhead.position, @timeline.playhead)
@@ -432,6 +459,37 @@ export fn Slicer.read(edit self, edit buffer: [F32]) -> Output fails Problem {
       }
   }
 
+  // Punched: a take has no frame that was played outside the range of its time.
+  claim if succeeds and result is :keep(cut) {
+    every offset in 0..cut.frames { @timeline.recordable[cut.input_frame + offset - latency] }
+  }
+
+  // Whole or partial: the passage is that of the pass's last frame, whether or not that arrived.
+  claim if succeeds and result is :keep(cut) {
+    match @timeline.passages[@timeline.removed_until - 1] {
+      none => cut.coverage is :free
+      some(passage) => if cut.position <= passage.start
+          and passage.end <= cut.position + cut.frames {
+        cut.coverage is :whole
+      } else {
+        cut.coverage is :partial
+      }
+    }
+  }
+
+  // So a whole take has a frame that was played at each position of it, and a partial one doesn't.
+  claim if succeeds
+      and result is :keep(cut)
+      and @timeline.passages[@timeline.removed_until - 1] is some(passage) {
+    (cut.coverage is :whole) == has_every_position(@played_for(cut), passage)
+  } by {
+    if succeeds
+        and result is :keep(cut)
+        and @timeline.passages[@timeline.removed_until - 1] is some(passage) {
+      ends_decide_coverage(@played_for(cut), cut.position, passage)
+    }
+  }
+
   // A pass is skipped exactly when it's silent outside its margins.
   claim if succeeds and result is :keep(cut) {
     not is_silence(@input(cut.input_frame, cut.input_frame + cut.frames), @settings.silence_level)
@@ -497,6 +555,16 @@ spec fn Slicer.has_settled(self, done: Int, start: Int, end: Int) -> Bool {
     and all_are(@timeline.wanted, start, end, true)
     and (@timeline.removed_until == end
       or (@is_finished and end + @settings.latency == @now() and end < @timeline.removed_until))
+}
+
+// Returns the song positions that were played along with a take, without its margins.
+spec fn Slicer.played_for(self, cut: Take) -> [Int?] {
+  first = cut.input_frame - @settings.latency
+  @timeline.song[first..first + cut.frames]
+}
+
+spec fn has_every_position(played: [Int?], passage: Span) -> Bool {
+  every position in passage.start..passage.end { played.has(position) }
 }
 
 // The input has finished, or has gone on for `latency + margin` frames since recording ended.

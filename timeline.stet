@@ -24,6 +24,16 @@ pub spec fn is_placed(pass: Pass, song: [Int?]) -> Bool {
     and every frame in pass.start..pass.end { song[frame] == pass.position + frame - pass.start }
 }
 
+// The pass has the passage of its last frame.
+spec fn has_passage(pass: Pass, passages: [Span?]) -> Bool {
+  pass.end <= passages.size and if pass.start < pass.end { pass.passage == passages[pass.end - 1] }
+}
+
+// The frame played a position of the song, and that's in the punch range if there is one.
+pub spec fn is_recordable(played: Int?, punch: Span?) -> Bool {
+  played is some(position) and if punch is some(range) { range.start <= position < range.end }
+}
+
 // Each frame from `start` up to `end` is marked with `value`.
 pub spec fn all_are(marks: [Bool], start: Int, end: Int, value: Bool) -> Bool {
   0 <= start <= end <= marks.size and every frame in start..end { marks[frame] == value }
@@ -56,6 +66,13 @@ pub type Timeline {
   // For each frame so far, the position that it played, or none if the song was stopped.
   pub readonly song: ProofOnly<List<Int?>> = proof_only([]),
 
+  // For each frame so far, whether the song was playing, and in the punch range of that time if
+  // any.
+  pub readonly recordable: ProofOnly<List<Bool>> = proof_only([]),
+
+  // For each frame so far, the punch range of that time, or else the loop.
+  pub readonly passages: ProofOnly<List<Span?>> = proof_only([]),
+
   // For each frame so far, whether the musician wants it recorded. The events' claims define this.
   pub readonly wanted: ProofOnly<List<Bool>> = proof_only([]),
 
@@ -68,14 +85,23 @@ pub type Timeline {
   // The end of the last pass that was removed.
   pub readonly removed_until: ProofOnly<Size> = proof_only(0),
 
-  // Where `recent` starts, or `current` if that's empty.
+  // The frame from which `recent` and `current` hold all that's recordable.
   recent_start: ProofOnly<Size> = proof_only(0),
 }
   claim @song.size == @current.end and @wanted.size == @current.end
+  claim @recordable.size == @current.end and @passages.size == @current.end
   claim -max_position <= @playhead.position <= max_position + @current.end
   claim every pass in @recorded { is_placed(pass, @song) }
   claim every pass in @recent { is_placed(pass, @song) }
   claim is_placed(@current, @song)
+  claim every pass in @recorded { has_passage(pass, @passages) }
+  claim every pass in @recent { has_passage(pass, @passages) }
+  claim has_passage(@current, @passages)
+
+  // Nothing that was played outside the range is ever wanted.
+  claim every frame in 0..@current.end {
+    if @wanted[frame] { @recordable[frame] }
+  }
 
   // The recorded passes are in order, and hold exactly the wanted frames that are left.
   claim every index, pass in @recorded {
@@ -93,14 +119,22 @@ pub type Timeline {
 
   claim all_are(@wanted, @recent_start, @current.end, @is_recording)
 
-  // The recent passes lead up to the current one without a gap.
+  // The recent passes lead up to the current one, and only leave out what was out of range.
   claim every index, pass in @recent {
-    pass.start == end_before(@recent.items(), index, @recent_start)
-      and @recent_start <= pass.start < pass.end <= @current.start
+    @recent_start <= pass.start < pass.end <= @current.start
+      and all_are(@recordable, end_before(@recent.items(), index, @recent_start), pass.start, false)
+      and all_are(@recordable, pass.start, pass.end, true)
   }
 
-  claim @current.start == end_before(@recent.items(), @recent.size, @recent_start)
-  claim if @is_recording { @recent.is_empty() }
+  claim all_are(
+    @recordable,
+    end_before(@recent.items(), @recent.size, @recent_start),
+    @current.start,
+    false,
+  )
+
+  claim all_are(@recordable, @current.start, @current.end, true)
+  claim if @is_recording { @recent.is_empty() and @recent_start == @current.start }
 
   // A pass runs as far as the next break, and no further.
   claim every pass in @recorded { @breaks_at(pass.end) }
@@ -118,16 +152,17 @@ pub type Timeline {
   claim if not @is_playing { @playing_since == @current.end }
 
   claim every frame in max(@playing_since, @current.end - @reach_back)..@recent_start {
-    @wanted[frame]
+    @wanted[frame] == @recordable[frame]
   }
 
-// No pass runs on into this frame, since a recording ended there or the song went somewhere else.
+// No pass runs on into this frame, since a recording ended there, or the song went somewhere else
+// or was out of range.
 pub spec fn Timeline.breaks_at(self, frame: Int) -> Bool {
   @endings.has(frame)
     or (0 < frame < @song.size
       and @song[frame - 1] is some(position)
       and @song[frame] is some(next)
-      and next != position + 1)
+      and (next != position + 1 or not @recordable[frame]))
 }
 
 pub fn Timeline.new(reach_back: Size) -> Timeline {
@@ -165,17 +200,19 @@ pub fn Timeline.set_punch(edit self, range: Span?) { @punch = range }
 pub fn Timeline.record(edit self) {
   claim @is_recording and @song == old @song
 
-  // It adds the last `reach_back` frames, apart from any before Play.
+  // It adds the last `reach_back` frames, apart from any before Play or out of range.
   spec start = old max(@playing_since, @now() - @reach_back)
 
-  claim every frame in 0..@now() { @wanted[frame] == (old @wanted[frame] or frame >= start) }
+  claim every frame in 0..@now() {
+    @wanted[frame] == (old @wanted[frame] or (frame >= start and @recordable[frame]))
+  }
 
   if @is_recording { return }
 
   @forget_out_of_reach()
   move_all(edit @recent, edit @recorded)
   @is_recording = true
-  @wanted = proof_only(@wanted[..@recent_start] + repeated(true, @current.end - @recent_start))
+  @wanted = proof_only(@wanted[..@recent_start] + @recordable[@recent_start..])
   @recent_start = proof_only(@current.start)
 }
 
@@ -189,7 +226,7 @@ fn move_all(edit source: Deque<Pass>, edit target: Deque<Pass>) {
   }
 }
 
-spec fn repeated(mark: Bool, count: Int) -> [Bool] { range_list(0, count).map(_ => mark) }
+spec fn repeated<T: Exact>(mark: T, count: Int) -> [T] { range_list(0, count).map(_ => mark) }
 
 pub fn Timeline.stop_recording(edit self) {
   claim not @is_recording and @wanted == old @wanted and @song == old @song
@@ -208,9 +245,9 @@ pub fn Timeline.advance(edit self, frames: Size) {
   claim @now() == old @now() + frames and old @song == @song[..old @now()]
   claim @is_playing == old @is_playing and @playhead.region == old @playhead.region
 
-  // The new frames are wanted if the song is playing and being recorded.
   claim old @wanted == @wanted[..old @now()] and @is_recording == old @is_recording
-  claim all_are(@wanted, old @now(), @now(), @is_playing and @is_recording)
+  claim old @recordable == @recordable[..old @now()] and old @passages == @passages[..old @now()]
+  claim @punch == old @punch and @is_judged_since(old @now())
 
   claim (old self).leads_to(self)
 
@@ -225,6 +262,8 @@ pub fn Timeline.advance(edit self, frames: Size) {
   if not @is_playing {
     @current = Pass { start: end, end, position: @playhead.position }
     @song = proof_only(@song + range_list(0, frames).map(_ => none))
+    @recordable = proof_only(@recordable + repeated(false, frames))
+    @passages = proof_only(@passages + repeated(@punch else @playhead.region, frames))
     @wanted = proof_only(@wanted + repeated(false, frames))
     @recent_start = proof_only(end)
     @playing_since = proof_only(end)
@@ -236,7 +275,9 @@ pub fn Timeline.advance(edit self, frames: Size) {
     invariant @is_playing and @playhead.region == old @playhead.region
     invariant follows(@song, old @now(), old @playhead.position, @playhead)
     invariant old @wanted == @wanted[..old @now()] and @is_recording == old @is_recording
-    invariant all_are(@wanted, old @now(), @now(), @is_recording)
+    invariant old @recordable == @recordable[..old @now()]
+    invariant old @passages == @passages[..old @now()]
+    invariant @punch == old @punch and @is_judged_since(old @now())
     invariant (old self).leads_to(self)
     decreases end - @now()
 
@@ -244,6 +285,16 @@ pub fn Timeline.advance(edit self, frames: Size) {
   }
 
   if not @is_recording { @forget_out_of_reach() }
+}
+
+// Each frame from `start` on was judged by the present range and loop, and is wanted if it's
+// recordable and Record is on.
+pub spec fn Timeline.is_judged_since(self, start: Int) -> Bool {
+  0 <= start and every frame in start..@now() {
+    @recordable[frame] == is_recordable(@song[frame], @punch)
+      and @passages[frame] == (@punch else @playhead.region)
+      and @wanted[frame] == (@is_recording and @recordable[frame])
+  }
 }
 
 // The first pass is still first in `later`, and has only grown if it ended at the present. If there
@@ -279,6 +330,7 @@ fn Timeline.play_in_order(edit self, frames: Size) {
   proved require @is_playing
   claim old @now() < @now() <= old @now() + frames and old @song == @song[..old @now()]
   claim follows(@song, old @now(), old @playhead.position, @playhead)
+  claim @is_judged_since(old @now())
 
   first = @playhead.position
   is_in_range = @punch?.has(first) else true
@@ -291,7 +343,6 @@ fn Timeline.play_in_order(edit self, frames: Size) {
     }
 
     @current = Pass { start: @current.end, end: @current.end, position: first }
-    @recent_start = proof_only(if @is_recording { @current.end } else { @recent_start })
   }
 
   played = @playhead.advance(@punch?.frames_until_edge(first, frames) else frames)
@@ -299,7 +350,10 @@ fn Timeline.play_in_order(edit self, frames: Size) {
   @current.passage = @punch else @playhead.region
   if not is_in_range { @current = @current.since(@current.end) }
   @song = proof_only(@song + range_list(first, first + played).map(position => some(position)))
-  @wanted = proof_only(@wanted + repeated(@is_recording, played))
+  @recordable = proof_only(@recordable + repeated(is_in_range, played))
+  @passages = proof_only(@passages + repeated(@current.passage, played))
+  @wanted = proof_only(@wanted + repeated(@is_recording and is_in_range, played))
+  @recent_start = proof_only(if @is_recording { @current.start } else { @recent_start })
 }
 
 fn Timeline.forget_out_of_reach(edit self) {
@@ -319,7 +373,7 @@ fn Timeline.forget_out_of_reach(edit self) {
 
 // Returns the oldest recorded pass that hasn't been removed, even if it's still growing.
 pub fn Timeline.first(self) -> Pass? {
-  claim if result is some(pass) { is_placed(pass, @song) }
+  claim if result is some(pass) { is_placed(pass, @song) and has_passage(pass, @passages) }
 
   // It starts at the first wanted frame that's left, and has no other kind.
   claim if result is some(pass) {

@@ -1,4 +1,4 @@
-// The terms and the lemma that only the slicer's own proofs use.
+// The terms and the lemmas that only the slicer's own proofs use.
 
 part of slicer
 
@@ -26,4 +26,20 @@ proof fn silence_splits(samples: [F32], start: Int, middle: Int, end: Int, level
   require 0 <= start <= middle <= end <= samples.size
   claim is_silence(samples[start..end], level)
     == (is_silence(samples[start..middle], level) and is_silence(samples[middle..end], level))
+}
+
+// Positions that run on from `first` include all of a passage exactly if they include both its
+// ends.
+proof fn ends_decide_coverage(played: [Int?], first: Int, passage: Span) {
+  require every offset in 0..played.size { played[offset] == first + offset }
+  claim has_every_position(played, passage)
+    == (first <= passage.start and passage.end <= first + played.size)
+
+  if first <= passage.start and passage.end <= first + played.size {
+    prove every position in passage.start..passage.end { played.has(position) } by {
+      prove played[position - first] == position
+    }
+  } else {
+    prove not played.has(passage.start) or not played.has(passage.end - 1)
+  }
 }
