@@ -220,6 +220,7 @@ fn move_all(edit source: Deque<Pass>, edit target: Deque<Pass>) {
   claim source.is_empty() and target.items() == (old target).items() + (old source).items()
 
   while source.pop_front() is some(pass) {
+    // A pass is always in one queue or the other, and their order stays the same.
     invariant target.items() + source.items() == (old target).items() + (old source).items()
 
     target.push_back(pass)
@@ -271,6 +272,7 @@ pub fn Timeline.advance(edit self, frames: Size) {
   }
 
   while @now() < end {
+    // The claims above hold for the frames that have been played so far.
     invariant old @now() <= @now() <= end and old @song == @song[..old @now()]
     invariant @is_playing and @playhead.region == old @playhead.region
     invariant follows(@song, old @now(), old @playhead.position, @playhead)

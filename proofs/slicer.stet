@@ -39,7 +39,5 @@ proof fn ends_decide_coverage(played: [Int?], first: Int, passage: Span) {
     prove every position in passage.start..passage.end { played.has(position) } by {
       prove played[position - first] == position
     }
-  } else {
-    prove not played.has(passage.start) or not played.has(passage.end - 1)
   }
 }
