@@ -30,10 +30,12 @@ struct Session : takes::Sink {
     return std::span(input).subspan(frame % period * channels, frames * channels);
   }
 
-  int64_t pass_start() const { return latency + (kept + skipped) * loop_frames; }
+  void punch(int64_t start, int64_t end) { has_range = true, take_start = start, take_end = end; }
+
+  int64_t pass_start() const { return latency + (kept + skipped) * loop_frames + take_start; }
 
   void begin(const takes::Start &start) override {
-    expect(start.position == 0 && start.lead_in == margin, "a pass begins at the top of the loop");
+    expect(start.position == take_start && start.lead_in == margin, "a pass begins with its passage");
     cursor = pass_start() - margin;
   }
 
@@ -44,9 +46,11 @@ struct Session : takes::Sink {
   }
 
   void keep(const takes::Take &take) override {
-    expect(take.input_frame == pass_start() && take.frames == loop_frames, "passes meet exactly");
+    expect(take.input_frame == pass_start() && take.frames == take_end - take_start,
+           "a take is exactly its passage");
+    expect(take.coverage == slicer_Coverage_whole, "a take is called whole");
+    expect(cursor == pass_start() + take.frames + margin, "a take has all of its audio");
     kept++;
-    expect(cursor == pass_start() + margin, "a take has all of its audio");
   }
 
   void skip() override { skipped++; }
@@ -66,6 +70,7 @@ struct Session : takes::Sink {
     };
 
     slicer.set_loop(0, loop_frames);
+    if (has_range) slicer.set_punch(take_start, take_end);
     slicer.play();
     push_until(10 * rate);
     slicer.record();
@@ -79,6 +84,8 @@ struct Session : takes::Sink {
 
   int64_t loop_frames, margin, kept = 0, skipped = 0, cursor = 0;
   std::vector<float> input;
+  bool has_range = false;
+  int64_t take_start = 0, take_end = loop_frames;
 };
 
 }  // namespace
@@ -99,4 +106,14 @@ int main() {
   Session stutter(1, 2, false);
   stutter.run("a minute of a one-frame loop", 60);
   expect(stutter.kept == 60 * rate, "every frame is a take");
+
+  Session mended(8 * rate, 960, false);
+  mended.punch(3 * rate, 5 * rate);
+  mended.run("two hours of punching two seconds in eight", 7200);
+  expect(mended.kept == 900 && mended.skipped == 0, "the phrase is kept each time round");
+
+  Session flicker(3, 2, false);
+  flicker.punch(1, 2);
+  flicker.run("a minute of punching one frame in three", 60);
+  expect(flicker.kept == 20 * rate, "every third frame is a take");
 }
