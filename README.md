@@ -3,7 +3,8 @@
 A library for a recorder in C++. It cuts a studio's continuous input into takes that sit correctly
 on the song's timeline. It allows for the equipment's delay, makes a take of each pass round a loop,
 reaches back when Record comes late, skips silent passes, and adds audio at both ends for fades.
-The recorder keeps the sound device and the disk.
+It can punch in and out on a range of the song, and says which takes are whole. The recorder keeps
+the sound device and the disk.
 
 ## Build it, and run the demo
     stet build --lib c slicer.stet -o dist/c
@@ -63,8 +64,9 @@ int main() {
 - **Push one frame of input for each frame that the device plays,** even while the song is stopped.
   If the device drops input, push zeros in its place, or everything after it will be out of place.
 - **Report each event at the frame where the output changes:** `play`, `stop`, `jump`, `set_loop`,
-  `clear_loop`, `record` and `stop_recording`. If that's inside a block, push the block in two
-  parts. Don't allow for the latency yourself. The library goes round the loop by itself.
+  `clear_loop`, `set_punch`, `clear_punch`, `record` and `stop_recording`. If that's inside a block,
+  push the block in two parts. Don't allow for the latency yourself. The library goes round the loop
+  by itself.
 - **After you change the loop, `jump` to the next position that you'll play.** That cuts nothing if
   the library agrees, and it may not if the change comes exactly at a loop's end. It goes back as
   soon as the loop's last frame is pushed, so a loop that's cleared then has already gone round, and
@@ -91,17 +93,83 @@ and the constructor throws `std::bad_alloc` if it can't be. But the system may o
 memory as it fills, and running out later ends the process, so keep it well within what's free.
 Eight channels at 96 kHz run at some hundreds of times real time.
 
+## Punch in and out
+To mend one phrase, loop a longer stretch and set a punch range on the phrase. Leave Record on, and
+only the range is recorded each time round. Here the loop is 8 s, and the phrase is seconds 3 to 5.
+
+```cpp
+#include <iostream>
+#include "take_slicer.hpp"
+
+struct Disk : takes::Sink {
+  void begin(const takes::Start &) override {}
+  void audio(std::span<const float>) override {}
+  void skip() override {}
+  void keep(const takes::Take &take) override {
+    std::cout << take.frames << " frames at " << take.position;
+    switch (take.coverage) {
+      case slicer_Coverage_whole: std::cout << ", whole\n"; break;
+      case slicer_Coverage_partial: std::cout << ", partial\n"; break;
+      case slicer_Coverage_free: std::cout << ", free\n"; break;
+    }
+  }
+};
+
+int main() {
+  const int64_t second = 48000;
+  takes::Slicer slicer({.channels = 1, .latency = 300, .margin = 100, .reach_back = 4 * second,
+                        .silence_level = 0.001f, .max_backlog = 480});
+  Disk disk;
+  auto run = [&](int seconds) {
+    for (int i = 0; i < 100 * seconds; i++) {
+      slicer.push(std::vector<float>(480, 0.5f));
+      slicer.drain(disk);
+    }
+  };
+
+  slicer.set_loop(0, 8 * second);
+  slicer.set_punch(3 * second, 5 * second);
+  slicer.record();
+  slicer.play();
+  run(20);  // Twice round, and halfway through the phrase again.
+  slicer.stop();
+  run(1);
+  slicer.finish();
+  slicer.drain(disk);
+}
+```
+
+It prints:
+
+    96000 frames at 144000, whole
+    96000 frames at 144000, whole
+    48000 frames at 144000, partial
+
+- **The range includes its start and not its end.** It stays until you replace it or call
+  `clear_punch`. It may lie anywhere, and never moves the playhead or turns Record on or off. An
+  empty or backward one is refused with `slicer_Problem_empty_range`.
+- **Each frame is judged by the range that was set when it was played,** even if a late Record
+  reaches it after a change. Frames outside the range give neither takes nor skips, but they count
+  towards `reach_back`, and a take's margins still come from them.
+- **`take.coverage` tells a complete take from a scrap.** A take's passage is the range that was set
+  when the last frame of its pass was played, or else the loop of that time. It's `whole` if it holds
+  every position of that, not counting its margins, and `partial` if it doesn't. It's `free` if there
+  was neither a range nor a loop. A partial take is kept like any other.
+
 ## What's proved
 These hold for any input and any order of events. The claims are in slicer.stet and proved.stet.
 
 The events:
-- A new slicer has the settings that it was given, and is stopped at 0, with no loop or recording.
+- A new slicer has the settings that it was given, and is stopped at 0, with no loop, punch range
+  or recording.
 - Each event does its own job and no other. `play` and `stop` start and stop the song, `record` and
-  `stop_recording` the recording, `jump` moves the playhead, and `set_loop` and `clear_loop` change
-  the loop. `stop` and `finish` end both the song and the recording.
+  `stop_recording` the recording, `jump` moves the playhead, `set_loop` and `clear_loop` change the
+  loop, and `set_punch` and `clear_punch` the range. `stop` and `finish` end both the song and the
+  recording.
 - While the song plays, positions go up by one for each frame that's pushed, and round the loop.
 - The frames that are recorded are those played while recording. Record also adds the last
-  `reach_back` frames, apart from any before Play.
+  `reach_back` frames, apart from any before Play. Both leave out just the frames that were outside
+  the punch range that was set when they were played.
 
 The takes:
 - A take's audio is the input, sample for sample, and its margins are whole unless the input began
@@ -109,21 +177,25 @@ The takes:
 - Each frame of a take is at the song position that was played `latency` frames before it arrived.
 - Outside their margins, passes cover the recorded frames in order, with none left out and none
   used twice.
-- A pass is cut wherever a recording ended or the song went somewhere else, and nowhere else.
+- A pass is cut wherever a recording ended, or the song went somewhere else or left the punch range,
+  and nowhere else.
 - A pass is skipped if it's silent outside its margins, and kept otherwise.
+- A take is whole if it has a frame for every position of its passage outside its margins, partial
+  if it lacks one, and free if it has no passage.
 
 Draining:
 - Passes come one at a time, each as `begin`, its audio and one verdict. `keep` has the position and
   lead-in that `begin` gave, and a drain after `finish` leaves no pass open.
 - A drain keeps or skips every pass whose lead-out has arrived, even while the loop is still being
-  recorded. With no latency and no margin, a pass that ends at a seam or a jump needs one more frame.
+  recorded. With no latency and no margin, a pass that ends at a seam, a jump or the range's end
+  needs one more frame.
 - Once recording has ended and `latency + margin` more frames have come, or the input has finished,
   a drain keeps or skips every recorded frame that arrived.
 - After a drain, a push of up to `max_backlog` whole frames is accepted, until `finish`.
 
 Any call:
-- `jump` and `set_loop` accept any position within 2^60 of 0, and any loop that isn't empty. A call
-  that's refused changes nothing.
+- `jump`, `set_loop` and `set_punch` accept any position within 2^60 of 0, and any loop or range that
+  isn't empty or backward. A call that's refused changes nothing.
 - A drain always ends, and so do `push` and `record`.
 - The library's own code never panics in a session of up to 2^56 samples. That limit is checked on
   every push, which panics beyond it.
@@ -143,4 +215,5 @@ latency and for when each event happened, and they don't cover running out of me
 - That passes which a late Record can no longer reach are forgotten, so they don't fill memory.
 
 Generated sessions are also compared with a frame-by-frame model, in model.tests. The built library
-is run through the example above, a loopback, a seven-hour take and a one-frame loop.
+is run through the examples above, a loopback, a seven-hour take, a one-frame loop and two hours of
+punching.
