@@ -10,7 +10,8 @@ None.
 3. From one pass to the next, no sample that I record is lost and none is in both, outside their
    fade margins.
 4. If I stop in the middle of a pass, I keep what I played, including what was still on its way in.
-5. If Record comes late, the take still has what I'd just played, inside the range if I was punching.
+5. If Record comes late, the take still has what I'd just played, inside the range if I was
+   punching.
 6. A pass is only thrown away if it was silent.
 7. When I punch, every frame that I record inside the range is in exactly one pass, and no frame
    from outside it is in any, apart from margins.
@@ -57,6 +58,6 @@ Punching:
 - A pass also ends where the song leaves the range. A change of range that leaves no frame out cuts
   nothing.
 - A take's passage is the range that was set when the last frame of its pass was played, whether or
-  not that frame arrived, or else the loop of that time. The take is whole if it holds every position
-  of its passage outside its margins, partial if it doesn't, and free if it has no passage. A partial
-  take is kept like any other.
+  not that frame arrived, or else the loop of that time. The take is whole if it holds every
+  position of its passage outside its margins, partial if it doesn't, and free if it has no passage.
+  A partial take is kept like any other.

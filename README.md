@@ -152,9 +152,9 @@ It prints:
   reaches it after a change. Frames outside the range give neither takes nor skips, but they count
   towards `reach_back`, and a take's margins still come from them.
 - **`take.coverage` tells a complete take from a scrap.** A take's passage is the range that was set
-  when the last frame of its pass was played, or else the loop of that time. It's `whole` if it holds
-  every position of that, not counting its margins, and `partial` if it doesn't. It's `free` if there
-  was neither a range nor a loop. A partial take is kept like any other.
+  when the last frame of its pass was played, or else the loop of that time. It's `whole` if it
+  holds every position of that, not counting its margins, and `partial` if it doesn't. It's `free`
+  if there was neither a range nor a loop. A partial take is kept like any other.
 
 ## What's proved
 These hold for any input and any order of events. The claims are in slicer.stet and proved.stet.
@@ -194,8 +194,8 @@ Draining:
 - After a drain, a push of up to `max_backlog` whole frames is accepted, until `finish`.
 
 Any call:
-- `jump`, `set_loop` and `set_punch` accept any position within 2^60 of 0, and any loop or range that
-  isn't empty or backward. A call that's refused changes nothing.
+- `jump`, `set_loop` and `set_punch` accept any position within 2^60 of 0, and any loop or range
+  that isn't empty or backward. A call that's refused changes nothing.
 - A drain always ends, and so do `push` and `record`.
 - The library's own code never panics in a session of up to 2^56 samples. That limit is checked on
   every push, which panics beyond it.
