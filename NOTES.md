@@ -1,7 +1,10 @@
 # Notes
 
 ## Open questions about the spec
-None.
+- Is it right to refuse a lower latency just after Stop? The ticket only names a playing song as
+  busy. But if the last pass is still on its way in, a low enough latency would start the next pass
+  on input that belongs to that one, against rule 3. Cutting either pass short would break rule 4 or
+  7. So just those values are refused as busy, until enough input has been pushed.
 
 ## Rules that must always hold
 1. What I played is what's in the take. Kept audio is never altered.
@@ -18,6 +21,8 @@ None.
 8. A take that's called whole has every sample of its passage, and one that's called partial lacks
    some.
 9. A punched take is still my unaltered audio, on the exact sample of the song that I was hearing.
+10. What I play after a change of latency is placed by the new latency.
+11. A change of latency leaves my playhead, loop, punch range and Record as they were.
 
 ## Other rules that a user would notice
 - A pass is a stretch of recording over consecutive song positions. So a run-in from before the loop
@@ -42,7 +47,7 @@ None.
 - If the input finishes early, a pass keeps the part that arrived. One of which nothing arrived
   isn't reported.
 - A sink that throws has to undo half a write itself, or the take is kept with that part twice.
-- Settings are fixed for a slicer's life. For another latency, finish it and make a new one.
+- Every setting but the latency is fixed for a slicer's life.
 - Song positions may be negative. To keep arithmetic from overflowing, a position that's given is
   within 2^60 of 0, there are at most 4,096 channels, and each length in the settings is at most 2^31.
 
@@ -61,3 +66,14 @@ Punching:
   not that frame arrived, or else the loop of that time. The take is whole if it holds every
   position of its passage outside its margins, partial if it doesn't, and free if it has no passage.
   A partial take is kept like any other.
+
+Changing the latency:
+- A new latency takes effect at once, and stays until it's changed again. Input frames go on being
+  counted from the slicer's start, and no more audio is held.
+- A pass keeps the latency that it was played with, for its place and for the time of its verdict,
+  even if that changes before its audio has arrived or been drained.
+- A latency outside the settings' limits is refused as a bad setting, before any other reason. Any
+  other, even the present one, is refused as busy while the song is playing.
+- While the song is stopped, a latency is refused as busy only if it's less than the number of input
+  frames that have yet to come before the last recorded pass is all in, not counting its lead-out.
+  After `finish`, none are to come.
