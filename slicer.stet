@@ -113,7 +113,7 @@ pub type Slicer {
 
   claim if @cursor is some(cursor) {
     @timeline.first() is some(pass)
-      and pass.start + @settings.latency < @now()
+      and pass.input_start() < @now()
       and @has_handed_out(take_so_far(pass, @now(), @settings), cursor)
   }
 
@@ -193,7 +193,7 @@ spec fn is_position(position: Int) -> Bool { -(1 << 60) <= position <= 1 << 60 }
 // Says whether `cut` is the take of the timeline's first pass, as far as it has arrived.
 fn Slicer.is_cutting(self, cut: Take) -> Bool {
   @timeline.first() is some(pass)
-    and pass.start + @settings.latency < @now()
+    and pass.input_start() < @now()
     and cut == take_so_far(pass, @now(), @settings)
 }
 
@@ -221,7 +221,7 @@ export fn Slicer.new(settings: Settings) -> Slicer fails Problem {
 
   Slicer {
     settings,
-    timeline: Timeline(settings.reach_back),
+    timeline: Timeline(settings.reach_back, settings.latency),
     tape: Tape((settings.look_behind() + settings.max_backlog) * settings.channels),
   }
 }
@@ -537,13 +537,13 @@ export fn Slicer.read(edit self, edit buffer: [F32]) -> Output fails Problem {
   if buffer.size < @settings.channels { fail :no_room }
 
   pass = @timeline.first() else return @catch_up()
-  if @now() <= pass.start + @settings.latency { return @catch_up() }
+  if @now() <= pass.input_start() { return @catch_up() }
 
   cut = take_so_far(pass, @now(), @settings)
   cursor = @cursor else return @begin_pass(cut)
   if cursor < cut.audio_end() { return :audio(@copy_audio(cut, cursor, edit buffer)) }
 
-  has_all_arrived = @is_finished or pass.end + @settings.latency + @settings.margin <= @now()
+  has_all_arrived = @is_finished or pass.input_end() + @settings.margin <= @now()
   if @timeline.is_first_over() and has_all_arrived { @end_pass(cut) } else { @catch_up() }
 }
 
@@ -649,10 +649,10 @@ fn Take.audio_end(self) -> Int { @input_frame + @frames + @lead_out }
 
 // Returns as much of a pass's take as the first `now` frames of input hold.
 fn take_so_far(pass: Pass, now: Size, settings: Settings) -> Take {
-  require settings.is_valid(), pass.start + settings.latency < now
+  require settings.is_valid(), pass.input_start() < now
 
-  start = pass.start + settings.latency
-  end = min(pass.end + settings.latency, now)
+  start = pass.input_start()
+  end = min(pass.input_end(), now)
 
   Take {
     position: pass.position,

@@ -1,14 +1,21 @@
 // Turns the transport's events into a queue of recorded passes.
 //
 // Time here is the output's: frame n is the nth frame that the device played. Nothing in this
-// module knows about audio or latency.
+// module knows about audio, and the latency is only noted on each pass.
 
 import ./playhead { Playhead, Position, Span, max_position, successor }
 
+pub type Latency = Int where 0 <= it <= 1 << 31
+
 // The frames from `start` up to `end` played consecutive positions of the song, from `position` on.
 // `passage` is the punch range, or else the loop, that was set when the last of them was played.
-pub data Pass { start: Size, end: Size, position: Int, passage: Span? = none }
+// What was played along with them arrives in the input `latency` frames later.
+pub data Pass { start: Size, end: Size, position: Int, latency: Latency, passage: Span? = none }
   where start <= end and -max_position <= position <= max_position + start
+
+// The input frames that a pass's audio arrives in, without its margins.
+pub fn Pass.input_start(self) -> Int { @start + @latency }
+pub fn Pass.input_end(self) -> Int { @end + @latency }
 
 // Returns the part of a pass that isn't before frame `start`.
 fn Pass.since(self, start: Int) -> Pass {
@@ -61,7 +68,7 @@ pub type Timeline {
   recent: Deque<Pass> = Deque(),
 
   // The pass that can still grow. It always ends at the present, and may be empty.
-  current: Pass = Pass { start: 0, end: 0, position: 0 },
+  current: Pass,
 
   // For each frame so far, the position that it played, or none if the song was stopped.
   pub readonly song: ProofOnly<List<Int?>> = proof_only([]),
@@ -165,15 +172,18 @@ pub spec fn Timeline.breaks_at(self, frame: Int) -> Bool {
       and (next != position + 1 or not @recordable[frame]))
 }
 
-pub fn Timeline.new(reach_back: Size) -> Timeline {
+pub fn Timeline.new(reach_back: Size, latency: Latency = 0) -> Timeline {
   claim result.now() == 0 and result.reach_back == reach_back
   claim not result.is_playing and not result.is_recording
 
-  Timeline { reach_back }
+  Timeline { reach_back, current: Pass { start: 0, end: 0, position: 0, latency } }
 }
 
 // Returns how many frames have gone by, whether or not the song was playing.
 pub fn Timeline.now(self) -> Size { @current.end }
+
+// Returns the latency of what's played next.
+pub fn Timeline.latency(self) -> Latency { @current.latency }
 
 pub fn Timeline.play(edit self) { @is_playing = true }
 
@@ -261,7 +271,7 @@ pub fn Timeline.advance(edit self, frames: Size) {
 
   end = @now() + frames
   if not @is_playing {
-    @current = Pass { start: end, end, position: @playhead.position }
+    @current = Pass { start: end, end, position: @playhead.position, latency: @latency() }
     @song = proof_only(@song + range_list(0, frames).map(_ => none))
     @recordable = proof_only(@recordable + repeated(false, frames))
     @passages = proof_only(@passages + repeated(@punch else @playhead.region, frames))
@@ -344,7 +354,7 @@ fn Timeline.play_in_order(edit self, frames: Size) {
       if @is_recording { @recorded.push_back(@current) } else { @recent.push_back(@current) }
     }
 
-    @current = Pass { start: @current.end, end: @current.end, position: first }
+    @current = Pass { start: @current.end, end: @current.end, position: first, latency: @latency() }
   }
 
   played = @playhead.advance(@punch?.frames_until_edge(first, frames) else frames)

@@ -10,6 +10,12 @@ fn Timeline.passes(edit self) -> List<(Int, Int, Int)> {
   passes
 }
 
+// Stops, and returns where each recorded pass starts and ends in the input.
+fn Timeline.inputs(edit self) -> List<(Int, Int)> {
+  @stop()
+  @recorded.map(pass => (pass.input_start(), pass.input_end()))
+}
+
 fn recording_from(position: Position) -> Timeline {
   var timeline = Timeline(reach_back: 0)
   timeline.jump(position)
@@ -60,7 +66,7 @@ test "a pass is visible while it grows, and a second Record changes nothing" {
   timeline.advance(4)
   timeline.record()
   timeline.advance(4)
-  expect timeline.first() == Pass { start: 0, end: 8, position: 0 }
+  expect timeline.first() == Pass { start: 0, end: 8, position: 0, latency: 0 }
   expect not timeline.is_first_over()
   timeline.stop_recording()
   expect timeline.is_first_over()
@@ -167,4 +173,15 @@ test "a rehearsal with a range keeps only the passes that are in reach" {
   timeline.record()
   timeline.advance(10_000)
   expect timeline.recent.is_empty() and timeline.first() is none
+}
+
+test "each pass has the latency, whether it follows a stop or a jump" {
+  var timeline = Timeline(reach_back: 30, latency: 7)
+  timeline.advance(2)
+  timeline.play()
+  timeline.advance(3)
+  timeline.jump(50)
+  timeline.advance(4)
+  timeline.record()
+  expect timeline.inputs() == [(9, 12), (12, 16)]
 }

@@ -15,7 +15,7 @@ spec fn Slicer.has_handed_out(self, cut: Take, cursor: Int) -> Bool {
 // No audio from before input frame `oldest` is still needed by a recorded pass.
 spec fn Slicer.can_read_all_since(self, oldest: Int) -> Bool {
   pass = @timeline.first() else return true
-  shift = @settings.latency - @settings.margin
+  shift = pass.latency - @settings.margin
   match @cursor {
     none => oldest <= pass.start + shift
     some(cursor) => oldest <= cursor and oldest <= pass.end + shift
