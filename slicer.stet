@@ -18,6 +18,7 @@ pub data Settings {
   channels: Int,
 
   // The round trip: what's played along with output frame n arrives in input frame n + latency.
+  // It holds until `set_latency` is called. The other settings are fixed for a slicer's life.
   latency: Int,
 
   // The extra audio that a take has at each end, for fades.
@@ -49,6 +50,7 @@ pub type Problem =
   | finished
   | no_room
   | empty_range
+  | busy
 
 // A pass whose audio is about to be read. Its first `lead_in` frames come before `position`.
 pub data Start { position: Int, lead_in: Size }
@@ -314,6 +316,14 @@ export fn Slicer.clear_punch(edit self) {
   claim @timeline.punch is none
 
   @timeline.set_punch(none)
+}
+
+// From now on, what's played is placed by this latency. What was played before keeps its own. It's
+// refused as `busy` while the song is playing.
+export fn Slicer.set_latency(edit self, latency: Int) fails Problem {
+  if not (0 <= latency <= max_setting_frames) { fail :bad_settings }
+  if @timeline.is_playing { fail :busy }
+  @timeline.set_latency(latency)
 }
 
 // Starts recording, from `reach_back` frames ago. It doesn't reach to before Play, or into what's

@@ -408,3 +408,120 @@ test "a loop that's changed after a pass's last frame isn't its passage" {
   recorder.end_session()
   expect recorder.stretches() == [(0, 100, :whole), (0, 100, :partial)]
 }
+
+const studio = Settings { ..mono, reach_back: 40, silence_level: 0.0 }
+
+fn Recorder.stop_for(edit self, frames: Size) {
+  @slicer.stop()
+  @perform(frames)
+}
+
+// Returns where each take starts and ends in the song, and where it starts in the input.
+fn Recorder.sources(self) -> List<(Int, Int, Int)> {
+  @saved.map(
+    saved => (saved.cut.position, saved.cut.position + saved.cut.frames, Int(saved.cut.input_frame))
+  )
+}
+
+test "a new latency places the take, and sets the time of its verdict" {
+  var recorder = Recorder(studio)
+  recorder.slicer.set_latency(7)
+  recorder.roll(10)
+  recorder.stop_for(8)
+  expect recorder.saved.is_empty()
+  recorder.perform(1)
+  expect recorder.sources() == [(0, 10, 7)]
+}
+
+test "between takes, the latency may go up, go down or stay the same" {
+  latency = each(8, 0, 3)
+  var recorder = Recorder(studio)
+  recorder.roll(10)
+  recorder.stop_for(10)
+  recorder.slicer.set_latency(latency)
+  recorder.roll(10)
+  recorder.stop_for(100)
+
+  expect recorder.sources() == [(0, 10, 3), (10, 20, 20 + latency)]
+  expect recorder.saved.all(saved => saved.cut.lead_in == 2 and saved.cut.lead_out == 2)
+  expect recorder.saved[1].samples == counting(19 + latency, 32 + latency)
+}
+
+test "while the song is playing, any latency is refused as busy" {
+  var recorder = Recorder(studio)
+  recorder.slicer.play()
+  recorder.perform(10)
+  expect recorder.slicer.set_latency(8) fails :busy
+  recorder.roll(5)
+  expect recorder.slicer.set_latency(each(8, 3)) fails :busy
+  recorder.perform(5)
+  recorder.stop_for(100)
+  expect recorder.sources() == [(0, 20, 3)]
+}
+
+test "a latency beyond the limits is a bad setting, even while the song is playing" {
+  var recorder = Recorder(studio)
+  recorder.slicer.set_latency(1 << 31)
+  recorder.slicer.set_latency(5)
+  expect recorder.slicer.set_latency(-1) fails :bad_settings
+  expect recorder.slicer.set_latency((1 << 31) + 1) fails :bad_settings
+  recorder.roll(10)
+  expect recorder.slicer.set_latency(-1) fails :bad_settings
+  recorder.stop_for(100)
+  expect recorder.sources() == [(0, 10, 5)]
+}
+
+test "a change of latency leaves the playhead, the loop, the range and Record" {
+  var recorder = punching()
+  recorder.slicer.jump(20)
+  recorder.slicer.record()
+  recorder.slicer.set_latency(10)
+  expect recorder.slicer.position() == 20
+  recorder.slicer.play()
+  recorder.perform(140)
+  recorder.stop_for(100)
+
+  expect recorder.sources() == [(30, 50, 20), (30, 50, 120)]
+  expect recorder.saved.all(saved => saved.cut.coverage is :whole)
+}
+
+test "a late Record reaches back by the new latency" {
+  var recorder = Recorder(studio)
+  recorder.slicer.play()
+  recorder.perform(10)
+  recorder.stop_for(10)
+  recorder.slicer.set_latency(60)
+  recorder.slicer.play()
+  recorder.perform(50)
+  recorder.roll(10)
+  recorder.stop_for(100)
+  expect recorder.sources() == [(20, 70, 90)]
+}
+
+test "a take that's still on its way in keeps its latency, its audio and its time" {
+  var recorder = Recorder(studio)
+  recorder.roll(10)
+  recorder.slicer.stop()
+  recorder.slicer.set_latency(each(3, 8, 1 << 31))
+  recorder.perform(4)
+  expect recorder.saved.is_empty()
+  recorder.perform(1)
+  expect recorder.sources() == [(0, 10, 3)] and recorder.saved[0].samples == counting(2, 15)
+}
+
+test "takes that haven't been drained each keep their own latency" {
+  var recorder = Recorder(Settings { ..studio, max_backlog: 60 })
+  for n, latency in [8, 0, 5] {
+    recorder.slicer.record()
+    recorder.slicer.play()
+    recorder.push(counting(20 * n + 1, 20 * n + 10))
+    recorder.slicer.stop()
+    recorder.push(counting(20 * n + 11, 20 * n + 20))
+    recorder.slicer.set_latency(latency)
+  }
+
+  recorder.drain()
+  expect recorder.sources() == [(0, 10, 3), (10, 20, 28), (20, 30, 40)]
+  expect recorder.saved.map(saved => saved.samples)
+    == [counting(2, 15), counting(27, 40), counting(39, 52)]
+}

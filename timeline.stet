@@ -207,6 +207,13 @@ pub fn Timeline.set_loop(edit self, region: Span?) { @playhead.region = region }
 
 pub fn Timeline.set_punch(edit self, range: Span?) { @punch = range }
 
+// The song has to be stopped, so no pass has two latencies, and Record can't reach an earlier one.
+pub fn Timeline.set_latency(edit self, latency: Latency) {
+  require not @is_playing
+
+  @current.latency = latency
+}
+
 pub fn Timeline.record(edit self) {
   claim @is_recording and @song == old @song
 

@@ -36,6 +36,7 @@ struct Refused : std::runtime_error {
       case slicer_Problem_finished: return "the input has finished";
       case slicer_Problem_no_room: return "the buffer is smaller than a frame";
       case slicer_Problem_empty_range: return "the punch range doesn't end after it starts";
+      case slicer_Problem_busy: return "the slicer is busy";
     }
     return "unknown problem";
   }
@@ -69,6 +70,7 @@ class Slicer {
   void clear_loop() { slicer_Slicer_clear_loop(&handle_); }
   void set_punch(int64_t start, int64_t end) { checked(slicer_Slicer_set_punch(&handle_, start, end)); }
   void clear_punch() { slicer_Slicer_clear_punch(&handle_); }
+  void set_latency(int64_t latency) { checked(slicer_Slicer_set_latency(&handle_, latency)); }
   void record() { slicer_Slicer_record(&handle_); }
   void stop_recording() { slicer_Slicer_stop_recording(&handle_); }
   void finish() { slicer_Slicer_finish(&handle_); }

@@ -292,6 +292,9 @@ void a_mistake_is_an_exception_and_not_a_crash() {
   EXPECT(is_refused(slicer_Problem_empty_range, [&] { slicer.set_punch(7, 7); }));
   EXPECT(is_refused(slicer_Problem_partial_frame, [&] { slicer.push(std::vector<float>(3)); }));
   EXPECT(is_refused(slicer_Problem_backlog_full, [&] { slicer.push(std::vector<float>(130)); }));
+  slicer.play();
+  EXPECT(is_refused(slicer_Problem_bad_settings, [&] { slicer.set_latency(INT64_MIN); }));
+  EXPECT(is_refused(slicer_Problem_busy, [&] { slicer.set_latency(8); }));
   slicer.push({});
   slicer.finish();
   EXPECT(is_refused(slicer_Problem_finished, [&] { slicer.push(std::vector<float>(2)); }));
