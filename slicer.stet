@@ -319,10 +319,12 @@ export fn Slicer.clear_punch(edit self) {
 }
 
 // From now on, what's played is placed by this latency. What was played before keeps its own. It's
-// refused as `busy` while the song is playing.
+// refused as `busy` while the song is playing, or if more than `latency` frames have yet to be
+// pushed before the last pass is all in, since the next one could then have some of the same input.
 export fn Slicer.set_latency(edit self, latency: Int) fails Problem {
   if not (0 <= latency <= max_setting_frames) { fail :bad_settings }
   if @timeline.is_playing { fail :busy }
+  if not @is_finished and @timeline.would_overlap(latency) { fail :busy }
   @timeline.set_latency(latency)
 }
 

@@ -525,3 +525,55 @@ test "takes that haven't been drained each keep their own latency" {
   expect recorder.saved.map(saved => saved.samples)
     == [counting(2, 15), counting(27, 40), counting(39, 52)]
 }
+
+test "a lower latency is refused for just as long as two passes could share input" {
+  waited = each(0..=20)
+  var recorder = Recorder(Settings { ..mono, latency: 20 })
+  recorder.roll(30)
+  recorder.stop_for(waited)
+  for latency in 0..20 - waited { expect recorder.slicer.set_latency(latency) fails :busy }
+  recorder.slicer.set_latency(20 - waited)
+  recorder.roll(10)
+  recorder.stop_for(100)
+
+  expect recorder.sources() == [(0, 30, 20), (30, 40, 50)]
+  expect recorder.saved.map(saved => saved.samples) == [counting(19, 52), counting(49, 62)]
+}
+
+test "a latency that was raised can be put back, but no lower, while a take is on its way in" {
+  var recorder = Recorder(studio)
+  recorder.roll(10)
+  recorder.slicer.stop()
+  recorder.slicer.set_latency(1 << 31)
+  expect recorder.slicer.set_latency(2) fails :busy
+  recorder.slicer.set_latency(3)
+  recorder.roll(10)
+  recorder.stop_for(100)
+  expect recorder.sources() == [(0, 10, 3), (10, 20, 13)]
+}
+
+test "frames that weren't recorded don't hold up a lower latency" {
+  var rehearsed = Recorder(studio), punched = punching()
+  rehearsed.slicer.play()
+  rehearsed.perform(10)
+  rehearsed.slicer.stop()
+  rehearsed.slicer.set_latency(0)
+  rehearsed.roll(10)
+  rehearsed.stop_for(100)
+  expect rehearsed.sources() == [(10, 20, 10)]
+
+  punched.roll(52)
+  punched.slicer.stop()
+  expect punched.slicer.set_latency(0) fails :busy
+  expect punched.slicer.set_latency(1) succeeds
+}
+
+test "once the input has finished, a lower latency is accepted, and adds nothing to a take" {
+  var recorder = Recorder(studio)
+  recorder.slicer.set_loop(0, 10)
+  recorder.roll(21)
+  recorder.slicer.finish()
+  recorder.slicer.set_latency(0)
+  recorder.drain()
+  expect recorder.sources() == [(0, 10, 3), (0, 8, 13)] and recorder.start is none
+}

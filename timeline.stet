@@ -413,6 +413,12 @@ pub fn Timeline.first(self) -> Pass? {
   if @is_recording and @current.start < @current.end { @current } else { none }
 }
 
+// Says whether a pass that began now, with this latency, would start in the input before the last
+// one in the queue has ended.
+pub fn Timeline.would_overlap(self, latency: Latency) -> Bool {
+  @recorded.last() is some(pass) and @now() + latency < pass.input_end()
+}
+
 pub fn Timeline.is_first_over(self) -> Bool { not @recorded.is_empty() }
 
 pub fn Timeline.remove_first(edit self) {
