@@ -19,6 +19,7 @@ type Step =
   | clear_loop
   | set_punch(Place, Few)
   | clear_punch
+  | set_latency(Few)
   | record
   | stop_recording
   | read(Few, Few)
@@ -35,10 +36,11 @@ data Setup {
 }
 
 // One frame of output. `recording` counts the presses of Record, and is none if Record was off.
-// `range` and `region` are the punch range and the loop that were set when it was played.
+// `latency`, `range` and `region` are the latency, punch range and loop of when it was played.
 data Played {
   position: Int?,
   run: Int,
+  latency: Int,
   recording: Int? = none,
   range: (Int, Int)? = none,
   region: (Int, Int)? = none,
@@ -60,6 +62,7 @@ fn Played.continues(self, before: Played) -> Bool {
 
 data Model {
   settings: Settings,
+  latency: Int,
   input: List<F32> = [],
   frames: List<Played> = [],
   position: Int = 0,
@@ -75,13 +78,14 @@ fn Model.push(edit self, samples: [F32]) {
   @input.extend(samples)
   for _ in 0..samples.size / @settings.channels {
     if not @is_playing {
-      @frames.push(Played { position: none, run: @stops })
+      @frames.push(Played { position: none, run: @stops, latency: @latency })
       continue
     }
 
     @frames.push(Played {
       position: @position,
       run: @stops,
+      latency: @latency,
       recording: @recording,
       range: @range,
       region: @region,
@@ -110,13 +114,24 @@ fn Model.stop(edit self) {
   @stops += 1
 }
 
+// Returns false if the slicer is busy: the song is playing, or the next frame wouldn't be heard
+// after all that have been recorded.
+fn Model.set_latency(edit self, latency: Int) -> Bool {
+  if @is_playing { return false }
+  for played, frame in @frames {
+    if frame.is_recorded() and played + frame.latency >= @frames.size + latency { return false }
+  }
+
+  @latency = latency
+  true
+}
+
 // Returns every pass, silent or not.
 fn Model.passes(self) -> List<Take> {
   var passes = List<Take>()
-  for heard in @settings.latency..@frames.size {
-    played = heard - @settings.latency
-    frame = @frames[played]
-    if not frame.is_recorded() { continue }
+  for played, frame in @frames {
+    heard = played + frame.latency
+    if not frame.is_recorded() or heard >= @frames.size { continue }
 
     position = frame.position else panic("only what's played is recorded")
     lead_out = min(@settings.margin, @frames.size - heard - 1)
@@ -124,6 +139,7 @@ fn Model.passes(self) -> List<Take> {
       edit pass = passes[passes.size - 1]
       pass.frames += 1
       pass.lead_out = lead_out
+      pass.coverage = @coverage(played + 1 - pass.frames, pass.frames)
     } else {
       lead_in = min(@settings.margin, heard)
       passes.push(Take {
@@ -132,24 +148,23 @@ fn Model.passes(self) -> List<Take> {
         lead_in,
         lead_out,
         input_frame: heard,
-        coverage: :free,
+        coverage: @coverage(played, 1),
       })
     }
   }
 
-  passes.map(cut => Take { ..cut, coverage: @coverage(cut) })
+  passes
 }
 
-// Finds the last frame of the take's pass, which may not have arrived, and then looks in the take
-// for each position of that frame's passage.
-fn Model.coverage(self, cut: Take) -> Coverage {
-  first = cut.input_frame - @settings.latency
+// Finds the last frame of the pass that starts at `first`, which may not have arrived, and then
+// looks in the take's `frames` frames for each position of that frame's passage.
+fn Model.coverage(self, first: Int, frames: Int) -> Coverage {
   var last = first
   while @frames.get(last + 1) is some(next) and next.continues(@frames[last]) { last += 1 }
 
   (start, end) = @frames[last].range else @frames[last].region else return :free
   for position in start..end {
-    if not @frames[first..first + cut.frames].any(frame => frame.position == position) {
+    if not @frames[first..first + frames].any(frame => frame.position == position) {
       return :partial
     }
   }
@@ -161,9 +176,8 @@ fn Model.coverage(self, cut: Take) -> Coverage {
 // and have arrived with all of their lead-out.
 fn Model.verdicts_due(self) -> Int {
   var due = 0
-  for at in 0..max(0, @frames.size - @settings.latency - @settings.margin) {
-    frame = @frames[at]
-    if not frame.is_recorded() { continue }
+  for at, frame in @frames {
+    if not frame.is_recorded() or at + frame.latency + @settings.margin >= @frames.size { continue }
 
     may_go_on = match @frames.get(at + 1) {
       some(next) => next.continues(frame)
@@ -241,6 +255,13 @@ fn apply(edit recorder: Recorder, edit model: Model, step: Step) {
       recorder.slicer.clear_punch()
       model.range = none
     }
+    :set_latency(latency) => {
+      if model.set_latency(latency) {
+        recorder.slicer.set_latency(latency)
+      } else {
+        expect recorder.slicer.set_latency(latency) fails :busy
+      }
+    }
     :record => {
       recorder.slicer.record()
       model.record()
@@ -270,7 +291,7 @@ fn compare(setup: Setup, steps: [Step]) -> Int {
     max_backlog: setup.spare_backlog + 1,
   }
 
-  var recorder = Recorder(settings), model = Model { settings }
+  var recorder = Recorder(settings), model = Model { settings, latency: settings.latency }
   opening: List<Step> = if setup.is_running_at_first { [:play, :record] } else { [] }
   for step in opening + steps + [Step.perform(setup.run_out), :drain] {
     apply(edit recorder, edit model, step)
@@ -281,6 +302,14 @@ fn compare(setup: Setup, steps: [Step]) -> Int {
   recorder.drain()
   expect recorder.saved == model.takes() and recorder.start is none
   expect recorder.saved.size + recorder.skipped == model.passes().size
+
+  // Whatever the model says, no two takes share any input outside their margins.
+  var used_until = 0
+  for saved in recorder.saved {
+    expect used_until <= saved.cut.input_frame
+    used_until = saved.cut.input_frame + saved.cut.frames
+  }
+
   recorder.saved.size
 }
 
@@ -306,6 +335,27 @@ test "long sessions with punching give the model's takes" {
     var rng = random.new(seed)
     setup = random_setup(edit rng)
     takes += compare(setup, List.filled_by(200, _ => random_punching_step(edit rng)))
+  }
+
+  expect takes > 4000
+}
+
+test "long sessions with changes of latency give the model's takes" {
+  var takes = 0
+  for seed in 0..400 {
+    var rng = random.new(seed)
+    setup = random_setup(edit rng)
+    var steps = List<Step>()
+    for _ in 0..25 {
+      for _ in 0..rng.below(8) { steps.push(random_punching_step(edit rng)) }
+
+      // The song stops too briefly for a take to be sure of coming in.
+      steps.extend([Step.stop, :perform(rng.below(3)), :set_latency(rng.below(10))])
+      steps.extend([random_step(edit rng), :set_latency(rng.below(10)), :play])
+      steps.extend([Step.perform(rng.below(4)), :record])
+    }
+
+    takes += compare(setup, steps)
   }
 
   expect takes > 4000
