@@ -88,6 +88,46 @@ struct Session : takes::Sink {
   int64_t take_start = 0, take_end = loop_frames;
 };
 
+// Records a block with the highest latency, and then one with none, as soon as that's accepted. The
+// second take then follows straight on from the first in the input.
+struct Rewired : takes::Sink {
+  static constexpr int64_t highest = slicer_max_setting_frames, block = 1 << 16;
+
+  void begin(const takes::Start &) override { file.clear(); }
+  void audio(std::span<const float> samples) override {
+    file.insert(file.end(), samples.begin(), samples.end());
+  }
+
+  void keep(const takes::Take &take) override {
+    expect(take.position == kept * block && take.input_frame == highest + kept * block,
+           "a take is placed by its own latency");
+    expect(file == std::vector<float>(block, kept + 1), "a take has its own audio");
+    kept++;
+  }
+
+  void skip() override {}
+
+  void run() {
+    takes::Slicer slicer({1, latency, 0, 0, 0.001f, block});
+    auto push = [&](int64_t blocks, float sample) {
+      const std::vector<float> input(block, sample);
+      for (int64_t n = 0; n < blocks; n++) slicer.push(input), slicer.drain(*this);
+    };
+    auto record_block = [&](float sample) { slicer.record(), slicer.play(), push(1, sample), slicer.stop(); };
+
+    slicer.set_latency(highest);
+    record_block(0);
+    push(highest / block - 1, 0);
+    push(1, 1);
+    slicer.set_latency(0);
+    record_block(2);
+    slicer.drain(*this);
+  }
+
+  std::vector<float> file;
+  int64_t kept = 0;
+};
+
 }  // namespace
 
 int main() {
@@ -116,4 +156,8 @@ int main() {
   flicker.punch(1, 2);
   flicker.run("a minute of punching one frame in three", 60);
   expect(flicker.kept == 20 * rate, "every third frame is a take");
+
+  Rewired rewired;
+  rewired.run();
+  expect(rewired.kept == 2, "both takes are kept when the latency goes from 2^31 to 0");
 }

@@ -71,6 +71,12 @@ struct Loopback {
     }
   }
 
+  // The cable grows or shrinks at the output's end, so what's further along it arrives as before.
+  void set_latency(int64_t latency) {
+    slicer.set_latency(latency);
+    cable.resize(latency, -1.0f);
+  }
+
   void expect_takes(const Places &places) const {
     EXPECT(disk.saved.size() == places.size());
     for (size_t n = 0; n < disk.saved.size(); n++) {
@@ -300,6 +306,31 @@ void a_mistake_is_an_exception_and_not_a_crash() {
   EXPECT(is_refused(slicer_Problem_finished, [&] { slicer.push(std::vector<float>(2)); }));
 }
 
+// The cable changes length twice, each time while a take is still on its way in.
+void a_loopback_lands_on_its_own_position_as_the_latency_changes() {
+  const int64_t margin = 16;
+  Loopback studio(137, margin);
+  auto record = [&](int frames) {
+    studio.slicer.record();
+    studio.slicer.play();
+    studio.run(frames);
+    studio.slicer.stop();
+  };
+
+  studio.slicer.jump(1000);
+  record(200);
+  studio.set_latency(300);
+  record(100);
+  studio.run(259);
+  EXPECT(is_refused(slicer_Problem_busy, [&] { studio.set_latency(40); }));
+  studio.run(1);
+  studio.set_latency(40);
+  record(50);
+  studio.run(40 + margin);
+
+  studio.expect_takes({{1000, 200}, {1200, 100}, {1300, 50}});
+}
+
 // The largest settings need 2^47 bytes, which no machine has.
 void a_slicer_that_is_too_big_ends_no_other_take() {
   takes::Slicer slicer(settings(1, 0, 0));
@@ -399,6 +430,7 @@ void no_call_from_the_sink_spoils_a_take() {
       [](auto &slicer, auto &) { slicer.clear_loop(); },
       [](auto &slicer, auto &) { slicer.set_punch(3, 8); },
       [](auto &slicer, auto &) { slicer.clear_punch(); },
+      [](auto &slicer, auto &) { slicer.stop(), slicer.set_latency(7); },
       [](auto &slicer, auto &) { slicer.record(); },
       [](auto &slicer, auto &) { slicer.stop_recording(); },
       [](auto &slicer, auto &) { slicer.finish(); },
@@ -451,6 +483,7 @@ int main() {
   a_block_that_fails_leaves_no_hole();
   a_sink_gets_everything_once_whatever_fails();
   a_mistake_is_an_exception_and_not_a_crash();
+  a_loopback_lands_on_its_own_position_as_the_latency_changes();
   a_slicer_that_is_too_big_ends_no_other_take();
   a_failing_sink_holds_back_the_input();
   no_call_from_the_sink_spoils_a_take();
