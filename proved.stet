@@ -24,6 +24,7 @@ pub type Call =
   | clear_loop
   | set_punch(Int, Int)
   | clear_punch
+  | set_latency(Int)
   | record
   | stop_recording
   | finish
@@ -46,6 +47,7 @@ pub fn make_call(edit slicer: Slicer, call: Call, edit samples: [F32]) {
     :clear_loop => slicer.clear_loop()
     :set_punch(start, end) => slicer.set_punch(start, end)
     :clear_punch => slicer.clear_punch()
+    :set_latency(latency) => slicer.set_latency(latency)
     :record => slicer.record()
     :stop_recording => slicer.stop_recording()
     :finish => slicer.finish()

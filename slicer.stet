@@ -11,7 +11,7 @@ part proofs/slicer
 
 import ./playhead { Playhead, Position, Span }
 import ./tape { Tape }
-import ./timeline { Pass, Timeline, all_are, follows }
+import ./timeline { Pass, Timeline, all_are, follows, has_latency }
 
 pub data Settings {
   // How many interleaved samples make a frame.
@@ -123,6 +123,13 @@ pub type Slicer {
 
   claim if @is_finished { @timeline.playing_since == @now() }
 
+  // However the latency changes, no two recorded frames get the same frame of input, or swap order.
+  claim every later in 0..@now() { @arrive_before(later, @timeline.arrival(later)) }
+
+  // That will hold of the next frame too, and what has had its verdict is all in.
+  claim if not @is_finished { @arrive_before(@now(), @now() + @timeline.latency()) }
+  claim if not @is_finished { @arrive_before(@timeline.removed_until, @now()) }
+
   // Each part of the history is only changed by the calls whose claims say how.
   claim every pub method { identical(@settings, old @settings) }
 
@@ -133,6 +140,7 @@ pub type Slicer {
   claim every pub method except [push] {
     @timeline.recordable == old @timeline.recordable
       and @timeline.passages == old @timeline.passages
+      and @timeline.latencies == old @timeline.latencies
   }
 
   claim every pub method except [push, record] { @timeline.wanted == old @timeline.wanted }
@@ -170,6 +178,15 @@ pub type Slicer {
   }
 
   claim every pub method except [set_punch, clear_punch] { @timeline.punch == old @timeline.punch }
+
+  claim every pub method except [set_latency] { @timeline.latency() == (old @timeline).latency() }
+
+// Each wanted frame before `end` arrives before that frame of the input.
+spec fn Slicer.arrive_before(self, end: Int, input_frame: Int) -> Bool {
+  every frame in 0..end {
+    if @timeline.wanted[frame] { @timeline.arrival(frame) < input_frame }
+  }
+}
 
 // Returns the samples that were pushed for the input frames from `start` up to `end`.
 spec fn Slicer.input(self, start: Int, end: Int) -> [F32] {
@@ -214,6 +231,7 @@ export fn Slicer.new(settings: Settings) -> Slicer fails Problem {
       and result.begun is none
       and result.timeline.playhead == Playhead { position: 0, region: none }
       and result.timeline.punch is none
+      and result.timeline.latency() == settings.latency
       and not result.timeline.is_playing
       and not result.timeline.is_recording
       and result.timeline.endings.is_empty()
@@ -322,6 +340,12 @@ export fn Slicer.clear_punch(edit self) {
 // refused as `busy` while the song is playing, or if more than `latency` frames have yet to be
 // pushed before the last pass is all in, since the next one could then have some of the same input.
 export fn Slicer.set_latency(edit self, latency: Int) fails Problem {
+  spec is_in_limits = 0 <= latency <= 1 << 31
+  spec is_clear = old (@is_finished or @arrive_before(@now(), @now() + latency))
+
+  claim succeeds == (is_in_limits and not old @timeline.is_playing and is_clear)
+  claim if succeeds { @timeline.latency() == latency } else { identical(self, old self) }
+
   if not (0 <= latency <= max_setting_frames) { fail :bad_settings }
   if @timeline.is_playing { fail :busy }
   if not @is_finished and @timeline.would_overlap(latency) { fail :busy }
@@ -379,6 +403,7 @@ export fn Slicer.push(edit self, samples: [F32]) fails Problem {
     and before.wanted == @timeline.wanted[..before.now()]
   claim before.recordable == @timeline.recordable[..before.now()]
     and before.passages == @timeline.passages[..before.now()]
+  claim before.latencies == @timeline.latencies[..before.now()]
   claim @timeline.is_judged_since(before.now())
 
   // With no range, that means that they're all wanted if the song is being recorded.
@@ -442,23 +467,30 @@ export fn Slicer.read(edit self, edit buffer: [F32]) -> Output fails Problem {
     )
   }
 
-  // In place: each frame of a take is at the position that was played `latency` frames earlier.
+  // In place: each frame of a take is at the position that was played `latency` frames earlier, and
+  // that's the latency that was set when it was played.
+  spec latency = (old @timeline).first()?.latency else 0
+
   claim if succeeds and result is :keep(cut) {
     every offset in 0..cut.frames {
-      @timeline.song[cut.input_frame + offset - @settings.latency] == cut.position + offset
+      @timeline.song[cut.input_frame + offset - latency] == cut.position + offset
+        and @timeline.latencies[cut.input_frame + offset - latency] == latency
     }
   }
 
   // Nothing lost or shared: a verdict covers the next wanted frames, and only a verdict moves on.
   spec done = old @timeline.removed_until
-  spec latency = old @settings.latency
 
   claim if succeeds {
     match result {
-      :keep(cut) =>
-        @has_settled(done, cut.input_frame - latency, cut.input_frame + cut.frames - latency)
+      :keep(cut) => @has_settled(
+        done,
+        cut.input_frame - latency,
+        cut.input_frame + cut.frames - latency,
+        latency,
+      )
       :skip => (old @timeline).first() is some(pass)
-        and @has_settled(done, pass.start, min(pass.end, @now() - latency))
+        and @has_settled(done, pass.start, min(pass.end, @now() - latency), latency)
       :nothing | :begin(_) | :audio(_) => @timeline.removed_until == done
     }
   }
@@ -493,12 +525,12 @@ export fn Slicer.read(edit self, edit buffer: [F32]) -> Output fails Problem {
   claim if succeeds
       and result is :keep(cut)
       and @timeline.passages[@timeline.removed_until - 1] is some(passage) {
-    (cut.coverage is :whole) == has_every_position(@played_for(cut), passage)
+    (cut.coverage is :whole) == has_every_position(@played_for(cut, latency), passage)
   } by {
     if succeeds
         and result is :keep(cut)
         and @timeline.passages[@timeline.removed_until - 1] is some(passage) {
-      ends_decide_coverage(@played_for(cut), cut.position, passage)
+      ends_decide_coverage(@played_for(cut, latency), cut.position, passage)
     }
   }
 
@@ -527,13 +559,17 @@ export fn Slicer.read(edit self, edit buffer: [F32]) -> Output fails Problem {
 
   // Stopping keeps what was played: by `nothing`, every wanted frame that arrived has its verdict.
   claim if succeeds and result is :nothing and @has_run_out() {
-    every frame in done..@now() - latency { not @timeline.wanted[frame] }
+    every frame in done..@now() {
+      if @timeline.arrival(frame) < @now() { not @timeline.wanted[frame] }
+    }
   }
 
   // On time: by `nothing`, so has every pass whose lead-out is in, even if recording goes on.
   claim if succeeds and result is :nothing {
-    every end in done + 1..=@now() - latency - @settings.margin {
-      if @timeline.breaks_at(end) { all_are(@timeline.wanted, done, end, false) }
+    every end in done + 1..=@now() {
+      if @timeline.breaks_at(end) and @timeline.arrival(end - 1) + @settings.margin < @now() {
+        all_are(@timeline.wanted, done, end, false)
+      }
     }
   }
 
@@ -561,17 +597,19 @@ export fn Slicer.read(edit self, edit buffer: [F32]) -> Output fails Problem {
 
 // The frames from `start` up to `end` were the first wanted ones since `done`, and what's left to
 // hand out begins after them. It only begins later if the input finished before the rest arrived.
-spec fn Slicer.has_settled(self, done: Int, start: Int, end: Int) -> Bool {
+// All that was settled had been played with this latency.
+spec fn Slicer.has_settled(self, done: Int, start: Int, end: Int, latency: Int) -> Bool {
   start < end
     and all_are(@timeline.wanted, done, start, false)
     and all_are(@timeline.wanted, start, end, true)
+    and has_latency(@timeline.latencies, start, @timeline.removed_until, latency)
     and (@timeline.removed_until == end
-      or (@is_finished and end + @settings.latency == @now() and end < @timeline.removed_until))
+      or (@is_finished and end + latency == @now() and end < @timeline.removed_until))
 }
 
 // Returns the song positions that were played along with a take, without its margins.
-spec fn Slicer.played_for(self, cut: Take) -> [Int?] {
-  first = cut.input_frame - @settings.latency
+spec fn Slicer.played_for(self, cut: Take, latency: Int) -> [Int?] {
+  first = cut.input_frame - latency
   @timeline.song[first..first + cut.frames]
 }
 
@@ -579,11 +617,10 @@ spec fn has_every_position(played: [Int?], passage: Span) -> Bool {
   every position in passage.start..passage.end { played.has(position) }
 }
 
-// The input has finished, or has gone on for `latency + margin` frames since recording ended.
+// The input has finished, or recording has ended and all of it came in at least a margin ago.
 spec fn Slicer.has_run_out(self) -> Bool {
-  start = max(0, @now() - @settings.latency - @settings.margin)
   is_rolling = @timeline.is_playing and @timeline.is_recording
-  @is_finished or (not is_rolling and all_are(@timeline.wanted, start, @now(), false))
+  @is_finished or (not is_rolling and @arrive_before(@now(), @now() - @settings.margin))
 }
 
 // Returns how many frames have gone by since the last pass that got its verdict.
@@ -641,6 +678,7 @@ fn Slicer.copy_audio(edit self, cut: Take, cursor: Size, edit buffer: [F32]) -> 
 fn Slicer.end_pass(edit self, cut: Take) -> Output {
   require @timeline.is_first_over()
   proved require @cursor is not none
+  proved require @is_finished or (@timeline.first() is some(pass) and pass.input_end() <= @now())
 
   @timeline.remove_first()
   @cursor = none

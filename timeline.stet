@@ -36,6 +36,11 @@ spec fn has_passage(pass: Pass, passages: [Span?]) -> Bool {
   pass.end <= passages.size and if pass.start < pass.end { pass.passage == passages[pass.end - 1] }
 }
 
+// Each frame from `start` up to `end` was played with this latency.
+pub spec fn has_latency(latencies: [Latency], start: Int, end: Int, latency: Int) -> Bool {
+  0 <= start <= end <= latencies.size and every frame in start..end { latencies[frame] == latency }
+}
+
 // The frame played a position of the song, and that's in the punch range if there is one.
 pub spec fn is_recordable(played: Int?, punch: Span?) -> Bool {
   played is some(position) and if punch is some(range) { range.start <= position < range.end }
@@ -80,6 +85,9 @@ pub type Timeline {
   // For each frame so far, the punch range of that time, or else the loop.
   pub readonly passages: ProofOnly<List<Span?>> = proof_only([]),
 
+  // For each frame so far, the latency of that time.
+  pub readonly latencies: ProofOnly<List<Latency>> = proof_only([]),
+
   // For each frame so far, whether the musician wants it recorded. The events' claims define this.
   pub readonly wanted: ProofOnly<List<Bool>> = proof_only([]),
 
@@ -104,6 +112,12 @@ pub type Timeline {
   claim every pass in @recorded { has_passage(pass, @passages) }
   claim every pass in @recent { has_passage(pass, @passages) }
   claim has_passage(@current, @passages)
+
+  // A pass has the latency of each of its frames, and that hasn't changed since Play.
+  claim @latencies.size == @current.end
+  claim every pass in @recorded { has_latency(@latencies, pass.start, pass.end, pass.latency) }
+  claim every pass in @recent { pass.latency == @current.latency }
+  claim has_latency(@latencies, @playing_since, @current.end, @current.latency)
 
   // Nothing that was played outside the range is ever wanted.
   claim every frame in 0..@current.end {
@@ -171,6 +185,9 @@ pub spec fn Timeline.breaks_at(self, frame: Int) -> Bool {
       and @song[frame] is some(next)
       and (next != position + 1 or not @recordable[frame]))
 }
+
+// Returns the input frame that has what was played along with this frame.
+pub spec fn Timeline.arrival(self, frame: Int) -> Int { frame + @latencies[frame] }
 
 pub fn Timeline.new(reach_back: Size, latency: Latency = 0) -> Timeline {
   claim result.now() == 0 and result.reach_back == reach_back
@@ -265,6 +282,7 @@ pub fn Timeline.advance(edit self, frames: Size) {
 
   claim old @wanted == @wanted[..old @now()] and @is_recording == old @is_recording
   claim old @recordable == @recordable[..old @now()] and old @passages == @passages[..old @now()]
+  claim old @latencies == @latencies[..old @now()] and @latency() == old @latency()
   claim @punch == old @punch and @is_judged_since(old @now())
 
   claim (old self).leads_to(self)
@@ -282,6 +300,7 @@ pub fn Timeline.advance(edit self, frames: Size) {
     @song = proof_only(@song + range_list(0, frames).map(_ => none))
     @recordable = proof_only(@recordable + repeated(false, frames))
     @passages = proof_only(@passages + repeated(@punch else @playhead.region, frames))
+    @latencies = proof_only(@latencies + repeated(@current.latency, frames))
     @wanted = proof_only(@wanted + repeated(false, frames))
     @recent_start = proof_only(end)
     @playing_since = proof_only(end)
@@ -296,6 +315,7 @@ pub fn Timeline.advance(edit self, frames: Size) {
     invariant old @wanted == @wanted[..old @now()] and @is_recording == old @is_recording
     invariant old @recordable == @recordable[..old @now()]
     invariant old @passages == @passages[..old @now()]
+    invariant old @latencies == @latencies[..old @now()] and @latency() == old @latency()
     invariant @punch == old @punch and @is_judged_since(old @now())
     invariant (old self).leads_to(self)
     decreases end - @now()
@@ -306,12 +326,13 @@ pub fn Timeline.advance(edit self, frames: Size) {
   if not @is_recording { @forget_out_of_reach() }
 }
 
-// Each frame from `start` on was judged by the present range and loop, and is wanted if it's
-// recordable and Record is on.
+// Each frame from `start` on was judged by the present range, loop and latency, and is wanted if
+// it's recordable and Record is on.
 pub spec fn Timeline.is_judged_since(self, start: Int) -> Bool {
   0 <= start and every frame in start..@now() {
     @recordable[frame] == is_recordable(@song[frame], @punch)
       and @passages[frame] == (@punch else @playhead.region)
+      and @latencies[frame] == @latency()
       and @wanted[frame] == (@is_recording and @recordable[frame])
   }
 }
@@ -324,6 +345,7 @@ pub spec fn Timeline.leads_to(self, later: Timeline) -> Bool {
   later.first() is some(grown)
     and grown.start == pass.start
     and grown.position == pass.position
+    and grown.latency == pass.latency
     and if @is_first_over() {
       later.is_first_over() and grown == pass
     } else {
@@ -349,7 +371,7 @@ fn Timeline.play_in_order(edit self, frames: Size) {
   proved require @is_playing
   claim old @now() < @now() <= old @now() + frames and old @song == @song[..old @now()]
   claim follows(@song, old @now(), old @playhead.position, @playhead)
-  claim @is_judged_since(old @now())
+  claim @is_judged_since(old @now()) and @latency() == old @latency()
 
   first = @playhead.position
   is_in_range = @punch?.has(first) else true
@@ -361,7 +383,12 @@ fn Timeline.play_in_order(edit self, frames: Size) {
       if @is_recording { @recorded.push_back(@current) } else { @recent.push_back(@current) }
     }
 
-    @current = Pass { start: @current.end, end: @current.end, position: first, latency: @latency() }
+    @current = Pass {
+      start: @current.end,
+      end: @current.end,
+      position: first,
+      latency: @current.latency,
+    }
   }
 
   played = @playhead.advance(@punch?.frames_until_edge(first, frames) else frames)
@@ -371,13 +398,14 @@ fn Timeline.play_in_order(edit self, frames: Size) {
   @song = proof_only(@song + range_list(first, first + played).map(position => some(position)))
   @recordable = proof_only(@recordable + repeated(is_in_range, played))
   @passages = proof_only(@passages + repeated(@current.passage, played))
+  @latencies = proof_only(@latencies + repeated(@current.latency, played))
   @wanted = proof_only(@wanted + repeated(@is_recording and is_in_range, played))
   @recent_start = proof_only(if @is_recording { @current.start } else { @recent_start })
 }
 
 fn Timeline.forget_out_of_reach(edit self) {
   proved require not @is_recording
-  claim @recent_start >= @now() - @reach_back
+  claim @recent_start >= @now() - @reach_back and @latency() == old @latency()
 
   start = @now() - @reach_back
   while @recent.first() is some(pass) and pass.end <= start {
@@ -393,6 +421,7 @@ fn Timeline.forget_out_of_reach(edit self) {
 // Returns the oldest recorded pass that hasn't been removed, even if it's still growing.
 pub fn Timeline.first(self) -> Pass? {
   claim if result is some(pass) { is_placed(pass, @song) and has_passage(pass, @passages) }
+  claim if result is some(pass) { has_latency(@latencies, pass.start, pass.end, pass.latency) }
 
   // It starts at the first wanted frame that's left, and has no other kind.
   claim if result is some(pass) {
