@@ -3,8 +3,8 @@
 A library for a recorder in C++. It cuts a studio's continuous input into takes that sit correctly
 on the song's timeline. It allows for the equipment's delay, makes a take of each pass round a loop,
 reaches back when Record comes late, skips silent passes, and adds audio at both ends for fades.
-It can punch in and out on a range of the song, and says which takes are whole. The recorder keeps
-the sound device and the disk.
+It can punch in and out on a range of the song, and says which takes are whole. The delay can be
+changed between takes. The recorder keeps the sound device and the disk.
 
 ## Build it, and run the demo
     stet build --lib c slicer.stet -o dist/c
@@ -82,8 +82,8 @@ int main() {
   `std::logic_error`. It isn't needed, since the running drain goes on until nothing is left.
 - **A take's audio is `lead_in + frames + lead_out` frames long,** so its file starts at
   `position - lead_in` in the song.
-- **After Stop, keep pushing** for `latency + margin` frames. When there will be no more input, call
-  `finish` and drain.
+- **After Stop, keep pushing** for `latency + margin` frames, by the latency that the take was
+  played with. When there will be no more input, call `finish` and drain.
 - **Use a slicer from one thread at a time.** Its queue of passes can allocate, so call it from the
   thread that writes to disk, and have the audio callback queue its blocks and events in order.
 
@@ -156,6 +156,66 @@ It prints:
   holds every position of that, not counting its margins, and `partial` if it doesn't. It's `free`
   if there was neither a range nor a loop. A partial take is kept like any other.
 
+## Change the latency
+When the equipment's delay changes, as with another buffer size, call `set_latency` while the song
+is stopped. Here it goes from 300 frames to 120 between two takes.
+
+```cpp
+#include <iostream>
+#include "take_slicer.hpp"
+
+struct Disk : takes::Sink {
+  void begin(const takes::Start &) override {}
+  void audio(std::span<const float>) override {}
+  void skip() override {}
+  void keep(const takes::Take &take) override {
+    std::cout << take.frames << " frames at " << take.position << ", from input frame "
+              << take.input_frame << "\n";
+  }
+};
+
+int main() {
+  takes::Slicer slicer({.channels = 1, .latency = 300, .margin = 100, .reach_back = 0,
+                        .silence_level = 0.001f, .max_backlog = 500});
+  Disk disk;
+  auto run = [&](int blocks) {
+    for (int i = 0; i < blocks; i++) {
+      slicer.push(std::vector<float>(500, 0.5f));
+      slicer.drain(disk);
+    }
+  };
+  auto record_take = [&] {
+    slicer.record();
+    slicer.play();
+    run(3);
+    slicer.stop();
+    run(1);  // Once the take is all in, any latency within the limits is accepted.
+  };
+
+  record_take();
+  slicer.set_latency(120);
+  record_take();
+}
+```
+
+It prints:
+
+    1500 frames at 0, from input frame 300
+    1500 frames at 1500, from input frame 2120
+
+- **The new latency places all that's played after the call,** until you change it again. A take
+  that was played before keeps its own, even if it's still on its way in or hasn't been drained.
+- **Nothing else changes.** The playhead, the loop and the punch range stay, and so does a Record
+  that's waiting for Play. Input frames are still counted from the slicer's start, and no more audio
+  is held. The other settings are fixed for a slicer's life.
+- **A latency below 0 or above 2^31 is refused** with `slicer_Problem_bad_settings`, before any
+  other reason.
+- **While the song is playing, it's refused** with `slicer_Problem_busy`, recording or not.
+- **Just after Stop, a lower latency may be refused as busy too,** since the next take could start
+  on input that belongs to the last one. That lasts until the end of the last pass is due within the
+  new latency. Keep pushing, and try again before Play. The wait from Stop is at most that pass's
+  latency less the new one. Until the call is accepted, the old latency holds.
+
 ## What's proved
 These hold for any input and any order of events. The claims are in slicer.stet and proved.stet.
 
@@ -166,6 +226,10 @@ The events:
   `stop_recording` the recording, `jump` moves the playhead, `set_loop` and `clear_loop` change the
   loop, and `set_punch` and `clear_punch` the range. `stop` and `finish` end both the song and the
   recording.
+- Only `set_latency` changes the latency. It leaves the playhead, the loop, the punch range, Record,
+  the count of input frames and the amount of audio that's held as they were.
+- `set_latency` is accepted exactly when the value is from 0 to 2^31, the song is stopped, and
+  either the next frame played would arrive after every recorded one, or the input has finished.
 - While the song plays, positions go up by one for each frame that's pushed, and round the loop.
 - The frames that are recorded are those played while recording. Record also adds the last
   `reach_back` frames, apart from any before Play. Both leave out just the frames that were outside
@@ -175,8 +239,9 @@ The takes:
 - A take's audio is the input, sample for sample, and its margins are whole unless the input began
   or finished there.
 - Each frame of a take is at the song position that was played `latency` frames before it arrived.
+  Here and below, that's the latency that was set when the frame was played.
 - Outside their margins, passes cover the recorded frames in order, with none left out and none
-  used twice.
+  used twice. No frame of input is in two of them, however the latency changes.
 - A pass is cut wherever a recording ended, or the song went somewhere else or left the punch range,
   and nowhere else.
 - A pass is skipped if it's silent outside its margins, and kept otherwise.
@@ -215,5 +280,5 @@ latency and for when each event happened, and they don't cover running out of me
 - That passes which a late Record can no longer reach are forgotten, so they don't fill memory.
 
 Generated sessions are also compared with a frame-by-frame model, in model.tests. The built library
-is run through the examples above, a loopback, a seven-hour take, a one-frame loop and two hours of
-punching.
+is run through the examples above, a loopback, a seven-hour take, a one-frame loop, two hours of
+punching, and a latency that goes from 2^31 to 0.

@@ -32,6 +32,12 @@ diff - dist/readme.txt <<END
 48000 frames at 144000, partial
 END
 
+run_example "Change the latency"
+diff - dist/readme.txt <<END
+1500 frames at 0, from input frame 300
+1500 frames at 1500, from input frame 2120
+END
+
 compile hosts/cpp/take_folder_tests.cpp
 dist/take_folder_tests dist/test-takes
 
