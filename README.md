@@ -228,25 +228,28 @@ The events:
   recording.
 - Only `set_latency` changes the latency. It leaves the playhead, the loop, the punch range, Record,
   the count of input frames and the amount of audio that's held as they were.
-- `set_latency` is accepted exactly when the value is from 0 to 2^31, the song is stopped, and
-  either the next frame played would arrive after every recorded one, or the input has finished.
+- `set_latency` is refused in just three cases: the value is outside 0 to 2^31, the song is playing,
+  or the value is so low that a pass begun now would start to arrive before the last one is all in.
+  The third doesn't apply after `finish`.
 - While the song plays, positions go up by one for each frame that's pushed, and round the loop.
 - The frames that are recorded are those played while recording. Record also adds the last
   `reach_back` frames, apart from any before Play. Both leave out just the frames that were outside
   the punch range that was set when they were played.
 
 The takes:
-- A take's audio is the input, sample for sample, and its margins are whole unless the input began
-  or finished there.
+- A take's audio is the input, sample for sample. Its margins have their full length unless the
+  input began or finished there.
 - Each frame of a take is at the song position that was played `latency` frames before it arrived.
   Here and below, that's the latency that was set when the frame was played.
-- Outside their margins, passes cover the recorded frames in order, with none left out and none
-  used twice. No frame of input is in two of them, however the latency changes.
+- Outside their margins, passes cover the recorded frames in order, leave none out, and share no
+  frame of input, however the latency changes.
 - A pass is cut wherever a recording ended, or the song went somewhere else or left the punch range,
   and nowhere else.
 - A pass is skipped if it's silent outside its margins, and kept otherwise.
-- A take is whole if it has a frame for every position of its passage outside its margins, partial
-  if it lacks one, and free if it has no passage.
+- A take is whole if it holds every position of its passage (the punch range, or else the loop),
+  partial if it lacks one, and free if it has no passage. Its margins don't count.
+- These rules only cover audio that arrives before `finish`. A pass that's still on its way in is
+  cut short there, and kept or skipped by the part that arrived. If none did, it isn't reported.
 
 Draining:
 - Passes come one at a time, each as `begin`, its audio and one verdict. `keep` has the position and
@@ -273,7 +276,8 @@ latency and for when each event happened, and they don't cover running out of me
 - The C++ wrapper and the demo: that each call reaches the right function, and that a sink which
   throws, or calls the slicer, is given everything once. Undoing half a write is up to your sink,
   and nothing checks it.
-- The demo's sink: that it overwrites no take, and survives a disk that fills at any byte.
+- The demo's sink: that it gives a new file a name that's free, and survives a disk that fills at
+  any byte. REVIEWS.md has three cases in which it loses audio.
 - That a slicer which is too big for memory throws, and doesn't end the process.
 - That a NaN keeps its payload bits, since the proofs count all NaNs as one value.
 - Which settings are accepted, and which problem a refusal names.
