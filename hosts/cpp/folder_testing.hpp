@@ -1,0 +1,60 @@
+// What the tests of the demo's sink share.
+#pragma once
+
+#include <sys/resource.h>
+
+#include <csignal>
+#include <cstdlib>
+#include <cstring>
+#include <fstream>
+#include <map>
+#include <sstream>
+
+#include "take_folder.hpp"
+
+#define EXPECT(condition) ((condition) ? void() : failed(#condition, __FILE__, __LINE__))
+
+namespace fs = std::filesystem;
+
+constexpr size_t header_size = 44;
+
+inline void failed(const char *condition, const char *file, int line) {
+  std::fprintf(stderr, "%s:%d: failed: %s\n", file, line, condition);
+  std::exit(1);
+}
+
+// Returns what the call threw, or "". While it runs, no file can grow beyond `room` bytes.
+std::string error_of(auto call, rlim_t room = RLIM_INFINITY) {
+  std::signal(SIGXFSZ, SIG_IGN);
+  rlimit usual;
+  EXPECT(getrlimit(RLIMIT_FSIZE, &usual) == 0);
+  const rlimit small = {std::min(room, usual.rlim_cur), usual.rlim_max};
+  EXPECT(setrlimit(RLIMIT_FSIZE, &small) == 0);
+  std::string message;
+  try {
+    call();
+  } catch (const std::system_error &error) {
+    message = error.what();
+  }
+  EXPECT(setrlimit(RLIMIT_FSIZE, &usual) == 0);
+  return message;
+}
+
+inline std::string contents(const fs::path &path) {
+  std::ostringstream bytes;
+  bytes << std::ifstream(path, std::ios::binary).rdbuf();
+  return bytes.str();
+}
+
+// Returns the audio that a player would find in a WAV file, which is as much as its header says.
+inline std::string playable(const std::string &wav) {
+  if (wav.size() < header_size) return "";
+  uint32_t size;
+  std::memcpy(&size, &wav[header_size - 4], 4);
+  EXPECT(header_size + size <= wav.size());
+  return wav.substr(header_size, size);
+}
+
+inline std::string bytes_of(std::span<const float> samples) {
+  return {reinterpret_cast<const char *>(samples.data()), samples.size_bytes()};
+}
