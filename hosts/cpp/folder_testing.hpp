@@ -58,3 +58,21 @@ inline std::string playable(const std::string &wav) {
 inline std::string bytes_of(std::span<const float> samples) {
   return {reinterpret_cast<const char *>(samples.data()), samples.size_bytes()};
 }
+
+// Each file's path and contents.
+using Files = std::map<fs::path, std::string>;
+
+inline Files files_in(const fs::path &folder) {
+  Files files;
+  for (const auto &entry : fs::recursive_directory_iterator(folder)) {
+    if (entry.is_regular_file()) files[entry] = contents(entry);
+  }
+  return files;
+}
+
+// Empties the folder, and makes it the working directory.
+inline void start_in(const fs::path &top) {
+  fs::remove_all(top);
+  fs::create_directories(top);
+  fs::current_path(top);
+}

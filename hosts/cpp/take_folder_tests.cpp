@@ -1,4 +1,4 @@
-// Tests the demo's sink on a disk that fills up. It works in the folder that it's given.
+// Tests the demo's sink when things go wrong around it. It works in the folder that it's given.
 #include <algorithm>
 #include <numeric>
 
@@ -89,10 +89,109 @@ void the_disk_may_fill_at_any_byte(const std::filesystem::path &folder) {
   for (rlim_t room = 0; room < enough; room++) EXPECT(record_with(room, folder) == undisturbed);
 }
 
+constexpr float silence = 0.0f, sound = 0.5f, other_sound = 0.25f;
+const std::string skipped = "skipped a silent pass\n";
+
+// A sink and its report.
+struct Folder {
+  explicit Folder(const fs::path &path) : sink(path, 48000, report) {}
+
+  std::ostringstream report;
+  TakeFolder sink;
+};
+
+// Pushes blocks of 480 frames of one level, with a drain after each.
+struct Recorder {
+  void push(Folder &folder, int frames, float level) {
+    for (int at = 0; at < frames; at += 480) {
+      slicer.push(std::vector<float>(480, level));
+      slicer.drain(folder.sink);
+    }
+  }
+
+  void record(Folder &folder, int frames, float level) {
+    slicer.record();
+    slicer.play();
+    push(folder, frames, level);
+  }
+
+  void end(Folder &folder, float level) {
+    slicer.stop();
+    push(folder, 480, level);
+  }
+
+  void record_and_end(Folder &folder, int frames, float level) {
+    record(folder, frames, level);
+    end(folder, level);
+  }
+
+  static constexpr takes::Settings settings = {
+      .channels = 1, .latency = 300, .margin = 100, .reach_back = 0,
+      .silence_level = 0.001f, .max_backlog = 960};
+  takes::Slicer slicer{settings};
+};
+
+bool plays(const fs::path &path, size_t frames, float level) {
+  return playable(contents(path)) == bytes_of(std::vector<float>(frames, level));
+}
+
+// Has another session keep take-1.wav in the folder, and returns what's there then.
+Files keep_a_take_in(const fs::path &path) {
+  Folder folder(path);
+  Recorder().record_and_end(folder, 48000, other_sound);
+  EXPECT(plays(path / "take-1.wav", 48200, other_sound));
+  return files_in(path);
+}
+
+void a_verdict_on_another_sinks_pass_is_refused(const fs::path &top) {
+  for (auto [path, level] : {std::pair{"a", silence}, {"b", silence}, {"a", sound}}) {
+    start_in(top);
+    const Files kept = keep_a_take_in("b");
+    Folder first(path), second("b");
+    Recorder recorder;
+    recorder.record(first, 9600, level);
+    recorder.slicer.finish();
+
+    const Files before = files_in(top);
+    EXPECT(!try_drain(recorder.slicer, second.sink));
+    EXPECT(!try_drain(recorder.slicer, second.sink));
+    EXPECT(files_in(top) == before && first.report.str() == "" && second.report.str() == "");
+
+    recorder.slicer.drain(first.sink);
+    EXPECT(files_in("b") == kept);
+    if (level == silence) {
+      EXPECT(first.report.str() == skipped && files_in(top).size() == 1);
+    } else {
+      EXPECT(first.report.str() == "take-1.wav: 9300 frames at 0, with margins of 100 and 0\n");
+      EXPECT(plays("a/take-1.wav", 9400, sound));
+    }
+  }
+}
+
+void the_sink_can_only_be_changed_between_passes(const fs::path &top) {
+  start_in(top);
+  Folder a("a"), b("b");
+  Recorder recorder;
+  recorder.record(a, 9600, sound);
+  EXPECT(error_of([&] { recorder.end(b, sound); }) != "");
+  EXPECT(fs::is_empty("b"));
+
+  recorder.slicer.drain(a.sink);
+  EXPECT(a.report.str() == "take-1.wav: 9600 frames at 0, with margins of 100 and 100\n");
+  EXPECT(plays("a/take-1.wav", 9800, sound));
+
+  recorder.record_and_end(b, 4800, sound);
+  EXPECT(b.report.str() == "take-1.wav: 4800 frames at 9600, with margins of 100 and 100\n");
+  EXPECT(plays("b/take-1.wav", 5000, sound));
+}
+
 }  // namespace
 
 int main(int count, char **arguments) {
   EXPECT(count == 2);
-  the_disk_may_fill_at_any_byte(arguments[1]);
-  a_full_disk_leaves_a_take_that_plays(arguments[1]);
+  const fs::path top = fs::absolute(arguments[1]);
+  the_disk_may_fill_at_any_byte(top);
+  a_full_disk_leaves_a_take_that_plays(top);
+  a_verdict_on_another_sinks_pass_is_refused(top);
+  the_sink_can_only_be_changed_between_passes(top);
 }
