@@ -41,6 +41,9 @@ END
 compile hosts/cpp/take_folder_tests.cpp
 dist/take_folder_tests dist/test-takes
 
+compile hosts/cpp/take_folder_sessions.cpp
+dist/take_folder_sessions dist/test-takes
+
 compile hosts/cpp/demo.cpp
 rm -rf dist/test-takes
 dist/demo dist/test-takes > dist/demo.txt

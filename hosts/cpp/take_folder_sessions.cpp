@@ -1,0 +1,159 @@
+// Draws sessions in which things go wrong around the demo's sink, and checks every file and the
+// report after each call to it. It works in the folder that it's given.
+#include <random>
+
+#include "folder_testing.hpp"
+
+namespace {
+
+constexpr int session_count = 400, step_count = 80;
+
+// It stands between the slicer and the sinks, so that it sees each call.
+class Session : takes::Sink {
+ public:
+  Session(const fs::path &top, int seed) : top_(top), seed_(seed), random_(seed) {
+    start_in(top);
+    for (const char *name : {"a", "a", "o/a"}) {
+      folders_.push_back({top / name, TakeFolder(name, 48000, report_)});
+    }
+    folder_ = &folders_[0];
+    make_slicer();
+  }
+
+  void run() {
+    for (step_ = 0; step_ < step_count; step_++) {
+      if (one_in(4)) folder_ = &folders_[draw(folders_.size())];
+      if (is_drained_) play_on();
+      is_drained_ = error_of([&] { slicer_->drain(*this); }).empty();
+    }
+  }
+
+ private:
+  struct Folder {
+    fs::path path;
+    TakeFolder sink;
+  };
+
+  // What the test knows of the latest pass.
+  struct Pass {
+    Folder *folder = nullptr;  // Where it began.
+    fs::path name;             // The path that its file was made with.
+    std::string written;       // The audio that its folder accepted.
+  };
+
+  int draw(int count) { return random_() % count; }
+  bool one_in(int count) { return draw(count) == 0; }
+
+  void require(bool holds, const char *rule) const {
+    if (holds) return;
+    std::fprintf(stderr, "session %d, step %d, broke the rule: %s\n", seed_, step_, rule);
+    std::exit(1);
+  }
+
+  void make_slicer() {
+    slicer_.emplace(takes::Settings{.channels = 1, .latency = draw(4), .margin = draw(3),
+                                    .reach_back = 0, .silence_level = 0.5f, .max_backlog = 4});
+  }
+
+  // No two samples are the same, even in silence, so one pass's audio can't pass for another's.
+  void play_on() {
+    if (one_in(3)) {
+      slicer_->stop();
+      is_silent_ = one_in(2);
+    } else {
+      slicer_->record();
+      slicer_->play();
+    }
+    std::vector<float> block(draw(5));
+    for (float &sample : block) sample = ++sample_count_ * (is_silent_ ? 1e-6f : 1.0f);
+    slicer_->push(block);
+  }
+
+  void begin(const takes::Start &start) override {
+    observe([&] { folder_->sink.begin(start); });
+    require(error_.empty(), "a pass can begin in any folder");
+    pass_ = {};
+    pass_.folder = folder_;
+    for (const auto &[path, bytes] : files_) {
+      if (!expected_.contains(path)) pass_.name = path;
+    }
+    require(pass_.name.parent_path() == folder_->path, "a pass gets a new file in its folder");
+    expected_[pass_.name] = files_.at(pass_.name);
+    conclude("");
+  }
+
+  void audio(std::span<const float> samples) override {
+    if (!continue_pass([&] { folder_->sink.audio(samples); })) return;
+    require(error_.empty(), "a pass's own sink accepts its audio");
+    pass_.written += bytes_of(samples);
+    require(playable(files_[pass_.name]) == pass_.written, "a file plays what was written to it");
+    expected_[pass_.name] = files_.at(pass_.name);
+    conclude("");
+  }
+
+  void keep(const takes::Take &take) override {
+    if (!continue_pass([&] { folder_->sink.keep(take); })) return;
+    require(error_.empty(), "a pass's own sink keeps it");
+    std::ostringstream line;
+    line << pass_.name.filename().string() << ": " << take.frames << " frames at " << take.position
+         << ", with margins of " << take.lead_in << " and " << take.lead_out << "\n";
+    conclude(line.str());
+  }
+
+  void skip() override {
+    if (!continue_pass([&] { folder_->sink.skip(); })) return;
+    require(error_.empty(), "a pass's own sink skips it");
+    expected_.erase(pass_.name);
+    conclude("skipped a silent pass\n");
+  }
+
+  // Makes a call that follows `begin`, and returns whether it went to the pass's own sink.
+  bool continue_pass(auto call) {
+    observe(call);
+    if (folder_ == pass_.folder) return true;
+    require(!error_.empty(), "a sink refuses a pass that it didn't begin");
+    conclude("");
+    return false;
+  }
+
+  void observe(auto call) {
+    report_.str("");
+    error_ = error_of(call);
+    files_ = files_in(top_);
+  }
+
+  // Checks that the call did nothing more, and passes its error on to the drain.
+  void conclude(const std::string &line) {
+    require(files_ == expected_, "a call changes no file but its own pass's, and that as it should");
+    require(report_.str() == line, "the report has a line for each verdict, and nothing else");
+    if (!error_.empty()) throw std::system_error(std::error_code(), error_);
+  }
+
+  const fs::path top_;
+  const int seed_;
+  std::mt19937 random_;
+  int step_ = 0;
+
+  std::optional<takes::Slicer> slicer_;
+  bool is_drained_ = true, is_silent_ = false;
+  int sample_count_ = 0;
+
+  std::ostringstream report_;
+  std::vector<Folder> folders_;
+  Folder *folder_;  // Where the recorder drains to.
+
+  Pass pass_;
+  Files expected_;
+
+  // What the last call threw and left on disk.
+  std::string error_;
+  Files files_;
+};
+
+}  // namespace
+
+int main(int count, char **arguments) {
+  EXPECT(count == 2);
+  const fs::path top = fs::absolute(arguments[1]);
+  for (int seed = 0; seed < session_count; seed++) Session(top, seed).run();
+}
