@@ -23,6 +23,7 @@
 9. A punched take is still my unaltered audio, on the exact sample of the song that I was hearing.
 10. What I play after a change of latency is placed by the new latency.
 11. A change of latency leaves my playhead, loop, punch range and Record as they were.
+12. Saving or skipping one pass never deletes or changes the file of another.
 
 ## Other rules that a user would notice
 - A pass is a stretch of recording over consecutive song positions. So a run-in from before the loop

@@ -78,6 +78,8 @@ int main() {
 - **If the sink throws,** so does `drain`, and the next drain repeats that call, so nothing is lost.
   Before it throws, the sink has to undo any part that it did, such as half a write, or the file
   will have that part twice. hosts/cpp/take_folder.hpp shows a way to do that.
+- **A whole pass goes to one sink,** from its `begin` to its verdict, which may come some time after
+  Stop. Between passes, you can drain into another.
 - **The sink may call the slicer,** as to stop the song, but a `drain` from there throws
   `std::logic_error`. It isn't needed, since the running drain goes on until nothing is left.
 - **A take's audio is `lead_in + frames + lead_out` frames long,** so its file starts at
@@ -92,6 +94,14 @@ A call that's refused throws `takes::Refused`, and changes nothing. The audio th
 and the constructor throws `std::bad_alloc` if it can't be. But the system may only supply that
 memory as it fills, and running out later ends the process, so keep it well within what's free.
 Eight channels at 96 kHz run at some hundreds of times real time.
+
+## Save to a folder
+The demo's sink is `TakeFolder`, in hosts/cpp/take_folder.hpp. It writes each pass to a new mono WAV
+file as it arrives, and adds a line to its report for each verdict.
+
+- **It refuses the rest of a pass that it didn't begin.** Each such drain throws
+  `std::system_error`, touches no file and reports nothing. Drain into the first sink to complete
+  the pass, so when you change folder, hold on to that sink until then.
 
 ## Punch in and out
 To mend one phrase, loop a longer stretch and set a punch range on the phrase. Leave Record on, and

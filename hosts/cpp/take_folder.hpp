@@ -25,10 +25,12 @@ class TakeFolder : public takes::Sink {
     if (!file_) create();  // A repeat already has its file.
     write_header(0);
     audio_size_ = 0;
+    has_begun_ = true;
   }
 
   // The size only grows once the whole block is saved, so a repeat writes over any part that was.
   void audio(std::span<const float> samples) override {
+    require_begun();
     const uint64_t new_size = audio_size_ + samples.size_bytes();
     if (new_size > UINT32_MAX - 36) throw std::runtime_error("the take is too long for a WAV file");
 
@@ -38,15 +40,19 @@ class TakeFolder : public takes::Sink {
   }
 
   void keep(const takes::Take &take) override {
+    require_begun();
     if (file_ && std::fclose(file_.release()) != 0) fail();
     report_ << path().filename().string() << ": " << take.frames << " frames at " << take.position
             << ", with margins of " << take.lead_in << " and " << take.lead_out << "\n";
+    has_begun_ = false;
   }
 
   void skip() override {
+    require_begun();
     file_.reset();
     std::filesystem::remove(path());
     report_ << "skipped a silent pass\n";
+    has_begun_ = false;
   }
 
  private:
@@ -61,6 +67,12 @@ class TakeFolder : public takes::Sink {
   [[noreturn]] void fail() const {
     const int code = errno;
     throw std::system_error(code, std::generic_category(), "can't save " + path().string());
+  }
+
+  void require_begun() const {
+    if (has_begun_) return;
+    throw std::system_error(std::make_error_code(std::errc::invalid_argument),
+                            "the sink on " + folder_.string() + " didn't begin this pass");
   }
 
   // With "x", a name that's taken is refused, even if another recorder has only just taken it.
@@ -97,6 +109,7 @@ class TakeFolder : public takes::Sink {
   std::filesystem::path folder_;
   uint32_t rate_;
   std::ostream &report_;
+  bool has_begun_ = false;
   std::unique_ptr<std::FILE, Close> file_;
   uint64_t audio_size_ = 0;
   int number_ = 1;

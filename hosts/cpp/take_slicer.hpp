@@ -43,6 +43,7 @@ struct Refused : std::runtime_error {
 };
 
 // Where passes go. Each comes as begin, some audio, and then keep, or skip if it was silent.
+// A whole pass goes to one sink.
 // A call that throws is made again, so it has to undo any part that it did, such as half a write.
 struct Sink {
   virtual ~Sink() = default;
