@@ -185,6 +185,44 @@ void the_sink_can_only_be_changed_between_passes(const fs::path &top) {
   EXPECT(plays("b/take-1.wav", 5000, sound));
 }
 
+void a_skip_spares_a_take_that_has_its_files_name(const fs::path &top) {
+  for (bool is_folder_moved : {false, true}) {
+    start_in(top);
+    Folder a("a");
+    Recorder recorder;
+    recorder.record(a, 9600, silence);
+    if (is_folder_moved) {
+      fs::rename("a", "old");
+    } else {
+      fs::remove("a/take-1.wav");
+    }
+    const Files kept = keep_a_take_in("a");
+    recorder.end(a, silence);
+    EXPECT(a.report.str() == skipped && files_in("a") == kept);
+
+    recorder.record_and_end(a, 4800, sound);
+    EXPECT(a.report.str() ==
+           skipped + "take-2.wav: 4800 frames at 9600, with margins of 100 and 100\n");
+    EXPECT(plays("a/take-2.wav", 5000, sound));
+    EXPECT(contents("a/take-1.wav") == kept.at("a/take-1.wav"));
+  }
+}
+
+void a_relative_folder_stays_where_it_was(const fs::path &top) {
+  start_in(top);
+  const Files kept = keep_a_take_in(top / "o/a");
+  Folder a("a");
+  Recorder recorder;
+  recorder.record(a, 9600, silence);
+  fs::current_path("o");
+  recorder.end(a, silence);
+  EXPECT(a.report.str() == skipped && fs::is_empty(top / "a"));
+
+  recorder.record_and_end(a, 4800, sound);
+  EXPECT(plays(top / "a/take-1.wav", 5000, sound));
+  EXPECT(files_in(top / "o/a") == kept);
+}
+
 }  // namespace
 
 int main(int count, char **arguments) {
@@ -194,4 +232,6 @@ int main(int count, char **arguments) {
   a_full_disk_leaves_a_take_that_plays(top);
   a_verdict_on_another_sinks_pass_is_refused(top);
   the_sink_can_only_be_changed_between_passes(top);
+  a_skip_spares_a_take_that_has_its_files_name(top);
+  a_relative_folder_stays_where_it_was(top);
 }
