@@ -59,13 +59,17 @@ inline std::string bytes_of(std::span<const float> samples) {
   return {reinterpret_cast<const char *>(samples.data()), samples.size_bytes()};
 }
 
-// Each file's path and contents.
+// Each file's path and contents. A link has its target in place of contents.
 using Files = std::map<fs::path, std::string>;
 
 inline Files files_in(const fs::path &folder) {
   Files files;
   for (const auto &entry : fs::recursive_directory_iterator(folder)) {
-    if (entry.is_regular_file()) files[entry] = contents(entry);
+    if (entry.is_symlink()) {
+      files[entry] = fs::read_symlink(entry);
+    } else if (entry.is_regular_file()) {
+      files[entry] = contents(entry);
+    }
   }
   return files;
 }

@@ -23,6 +23,8 @@ class Session : takes::Sink {
   void run() {
     for (step_ = 0; step_ < step_count; step_++) {
       if (one_in(4)) folder_ = &folders_[draw(folders_.size())];
+      if (one_in(5)) meddle();
+      if (one_in(20)) fs::current_path(one_in(2) ? top_ : top_ / "o");
       if (is_drained_) play_on();
       is_drained_ = error_of([&] { slicer_->drain(*this); }).empty();
     }
@@ -38,6 +40,7 @@ class Session : takes::Sink {
   struct Pass {
     Folder *folder = nullptr;  // Where it began.
     fs::path name;             // The path that its file was made with.
+    fs::path file;             // Where that file is now, if anywhere.
     std::string written;       // The audio that its folder accepted.
   };
 
@@ -69,6 +72,40 @@ class Session : takes::Sink {
     slicer_->push(block);
   }
 
+  // Does what a user or another program might do to whatever has the latest pass's name.
+  void meddle() {
+    const fs::path name = pass_.name, away = top_ / ("moved-" + std::to_string(step_));
+    if (!fs::exists(name)) return;
+
+    fs::path moved_to;
+    switch (draw(5)) {
+      case 0: fs::remove(name); break;
+      case 1: fs::rename(name, moved_to = away); break;
+      case 2:
+        fs::rename(name, moved_to = away);
+        fs::create_symlink(away, name);
+        break;
+      case 3:
+        fs::copy_file(name, away);
+        fs::rename(away, name);
+        break;
+      case 4:
+        fs::rename(name.parent_path(), away);
+        fs::create_directory(name.parent_path());
+        moved_to = away / name.filename();
+        break;
+    }
+    if (pass_.file == name) pass_.file = moved_to;
+
+    // Another session's take gets the name. Only its last sample tells it from the one before.
+    if (!fs::exists(name) && one_in(2)) {
+      std::string take = expected_.at(name);
+      if (take.size() > header_size) take.back()++;
+      std::ofstream(name, std::ios::binary) << take;
+    }
+    expected_ = files_in(top_);
+  }
+
   void begin(const takes::Start &start) override {
     observe([&] { folder_->sink.begin(start); });
     require(error_.empty(), "a pass can begin in any folder");
@@ -78,7 +115,8 @@ class Session : takes::Sink {
       if (!expected_.contains(path)) pass_.name = path;
     }
     require(pass_.name.parent_path() == folder_->path, "a pass gets a new file in its folder");
-    expected_[pass_.name] = files_.at(pass_.name);
+    pass_.file = pass_.name;
+    expected_[pass_.file] = files_.at(pass_.file);
     conclude("");
   }
 
@@ -86,8 +124,10 @@ class Session : takes::Sink {
     if (!continue_pass([&] { folder_->sink.audio(samples); })) return;
     require(error_.empty(), "a pass's own sink accepts its audio");
     pass_.written += bytes_of(samples);
-    require(playable(files_[pass_.name]) == pass_.written, "a file plays what was written to it");
-    expected_[pass_.name] = files_.at(pass_.name);
+    if (!pass_.file.empty()) {
+      require(playable(files_[pass_.file]) == pass_.written, "a file plays what was written to it");
+      expected_[pass_.file] = files_.at(pass_.file);
+    }
     conclude("");
   }
 
@@ -103,7 +143,7 @@ class Session : takes::Sink {
   void skip() override {
     if (!continue_pass([&] { folder_->sink.skip(); })) return;
     require(error_.empty(), "a pass's own sink skips it");
-    expected_.erase(pass_.name);
+    if (pass_.file == pass_.name) expected_.erase(pass_.name);
     conclude("skipped a silent pass\n");
   }
 
