@@ -102,6 +102,9 @@ file as it arrives, and adds a line to its report for each verdict.
 - **It refuses the rest of a pass that it didn't begin.** Each such drain throws
   `std::system_error`, touches no file and reports nothing. Drain into the first sink to complete
   the pass, so when you change folder, hold on to that sink until then.
+- **A skip removes only its own pass's file.** If that's no longer under its name, the skip is
+  reported as usual, and the silent file stays where it went.
+- **A relative folder means what it did when the sink was made.**
 
 ## Punch in and out
 To mend one phrase, loop a longer stretch and set a punch range on the phrase. Leave Record on, and

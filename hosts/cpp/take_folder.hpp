@@ -1,6 +1,8 @@
 // The demo's sink, which saves takes as WAV files.
 #pragma once
 
+#include <sys/stat.h>
+
 #include <bit>
 #include <cerrno>
 #include <cstdio>
@@ -19,6 +21,7 @@ class TakeFolder : public takes::Sink {
   TakeFolder(std::filesystem::path folder, uint32_t rate, std::ostream &report)
       : folder_(std::move(folder)), rate_(rate), report_(report) {
     std::filesystem::create_directories(folder_);
+    folder_ = std::filesystem::absolute(folder_);  // The working directory may change.
   }
 
   void begin(const takes::Start &) override {
@@ -49,9 +52,9 @@ class TakeFolder : public takes::Sink {
 
   void skip() override {
     require_begun();
-    file_.reset();
-    std::filesystem::remove(path());
+    remove_own_file();
     report_ << "skipped a silent pass\n";
+    file_.reset();
     has_begun_ = false;
   }
 
@@ -85,6 +88,23 @@ class TakeFolder : public takes::Sink {
 
     // A buffer would put off a failure until a later call, when the audio can't be given again.
     std::setbuf(file_.get(), nullptr);
+  }
+
+  // The file has to be open, since a new one may get its inode once it's deleted and closed.
+  bool is_own_file(const struct stat &named) const {
+    struct stat own;
+    return fstat(fileno(file_.get()), &own) == 0 && own.st_dev == named.st_dev &&
+           own.st_ino == named.st_ino;
+  }
+
+  // By now the name may be another take's, or nobody's.
+  void remove_own_file() const {
+    struct stat named;
+    if (lstat(path().c_str(), &named) == 0) {
+      if (is_own_file(named)) std::filesystem::remove(path());
+    } else if (errno != ENOENT && errno != ENOTDIR && errno != ELOOP) {
+      fail();
+    }
   }
 
   void write_at(uint64_t offset, std::span<const std::byte> bytes) {
