@@ -223,6 +223,47 @@ void a_relative_folder_stays_where_it_was(const fs::path &top) {
   EXPECT(files_in(top / "o/a") == kept);
 }
 
+// Leaves a take in the sink, from a slicer that's dropped without `finish`.
+void abandon_a_take_in(Folder &folder) {
+  Recorder recorder;
+  recorder.record(folder, 48000, sound);
+  recorder.slicer.stop();
+  recorder.slicer.drain(folder.sink);
+}
+
+void a_second_slicer_leaves_an_unfinished_take_alone(const fs::path &top) {
+  for (float level : {other_sound, silence}) {
+    start_in(top);
+    Folder a("a");
+    abandon_a_take_in(a);
+    const std::string unfinished = contents("a/take-1.wav");
+    Recorder().record_and_end(a, 4800, level);
+    EXPECT(contents("a/take-1.wav") == unfinished && plays("a/take-1.wav", 47800, sound));
+    if (level == silence) {
+      EXPECT(a.report.str() == skipped && files_in("a").size() == 1);
+    } else {
+      EXPECT(a.report.str() == "take-2.wav: 4800 frames at 0, with margins of 100 and 100\n");
+      EXPECT(plays("a/take-2.wav", 5000, other_sound));
+    }
+  }
+}
+
+void an_unfinished_take_isnt_continued_by_another_sinks_pass(const fs::path &top) {
+  for (float level : {other_sound, silence}) {
+    start_in(top);
+    Folder a("a"), b("b");
+    abandon_a_take_in(b);
+    const Files unfinished = files_in("b");
+    Recorder recorder;
+    recorder.record(a, 48000, level);
+    EXPECT(error_of([&] { recorder.end(b, level); }) != "");
+    EXPECT(files_in("b") == unfinished && b.report.str() == "");
+
+    recorder.slicer.drain(a.sink);
+    EXPECT(level == silence ? fs::is_empty("a") : plays("a/take-1.wav", 48200, level));
+  }
+}
+
 }  // namespace
 
 int main(int count, char **arguments) {
@@ -234,4 +275,6 @@ int main(int count, char **arguments) {
   the_sink_can_only_be_changed_between_passes(top);
   a_skip_spares_a_take_that_has_its_files_name(top);
   a_relative_folder_stays_where_it_was(top);
+  a_second_slicer_leaves_an_unfinished_take_alone(top);
+  an_unfinished_take_isnt_continued_by_another_sinks_pass(top);
 }
