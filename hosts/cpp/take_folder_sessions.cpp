@@ -25,6 +25,7 @@ class Session : takes::Sink {
       if (one_in(4)) folder_ = &folders_[draw(folders_.size())];
       if (one_in(5)) meddle();
       if (one_in(20)) fs::current_path(one_in(2) ? top_ : top_ / "o");
+      if (one_in(12)) make_slicer();  // The old one is dropped, wherever it had got to.
       if (is_drained_) play_on();
       is_drained_ = error_of([&] { slicer_->drain(*this); }).empty();
     }
@@ -108,6 +109,7 @@ class Session : takes::Sink {
 
   void begin(const takes::Start &start) override {
     observe([&] { folder_->sink.begin(start); });
+    if (has_filled_disk()) return conclude("");
     require(error_.empty(), "a pass can begin in any folder");
     pass_ = {};
     pass_.folder = folder_;
@@ -122,8 +124,8 @@ class Session : takes::Sink {
 
   void audio(std::span<const float> samples) override {
     if (!continue_pass([&] { folder_->sink.audio(samples); })) return;
-    require(error_.empty(), "a pass's own sink accepts its audio");
-    pass_.written += bytes_of(samples);
+    require(error_.empty() || has_filled_disk(), "a pass's own sink accepts its audio");
+    if (error_.empty()) pass_.written += bytes_of(samples);
     if (!pass_.file.empty()) {
       require(playable(files_[pass_.file]) == pass_.written, "a file plays what was written to it");
       expected_[pass_.file] = files_.at(pass_.file);
@@ -158,9 +160,12 @@ class Session : takes::Sink {
 
   void observe(auto call) {
     report_.str("");
-    error_ = error_of(call);
+    room_ = one_in(8) ? draw(2 * header_size) : RLIM_INFINITY;
+    error_ = error_of(call, room_);
     files_ = files_in(top_);
   }
+
+  bool has_filled_disk() const { return room_ != RLIM_INFINITY && !error_.empty(); }
 
   // Checks that the call did nothing more, and passes its error on to the drain.
   void conclude(const std::string &line) {
@@ -185,7 +190,8 @@ class Session : takes::Sink {
   Pass pass_;
   Files expected_;
 
-  // What the last call threw and left on disk.
+  // The room that the last call had, what it threw, and what it left on disk.
+  rlim_t room_ = RLIM_INFINITY;
   std::string error_;
   Files files_;
 };
