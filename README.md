@@ -104,6 +104,8 @@ file as it arrives, and adds a line to its report for each verdict.
   the pass, so when you change folder, hold on to that sink until then.
 - **A skip removes only its own pass's file.** If that's no longer under its name, the skip is
   reported as usual, and the silent file stays where it went.
+- **An unfinished take stays as it is, and isn't reported.** If you drop a slicer without `finish`
+  and use its sink for a new one, the next pass gets its own file.
 - **A relative folder means what it did when the sink was made.**
 
 ## Punch in and out

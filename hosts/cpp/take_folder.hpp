@@ -24,9 +24,17 @@ class TakeFolder : public takes::Sink {
     folder_ = std::filesystem::absolute(folder_);  // The working directory may change.
   }
 
+  // If the last pass never got its verdict, its file stays as it is.
   void begin(const takes::Start &) override {
-    if (!file_) create();  // A repeat already has its file.
-    write_header(0);
+    has_begun_ = false;
+    file_.reset();
+    create();
+    try {
+      write_header(0);
+    } catch (...) {
+      remove_own_file();  // The repeat makes another.
+      throw;
+    }
     audio_size_ = 0;
     has_begun_ = true;
   }
