@@ -8,6 +8,7 @@
 #include <cstdio>
 #include <filesystem>
 #include <memory>
+#include <optional>
 #include <ostream>
 #include <string>
 #include <system_error>
@@ -26,7 +27,7 @@ class TakeFolder : public takes::Sink {
 
   // If the last pass never got its verdict, its file stays as it is.
   void begin(const takes::Start &) override {
-    has_begun_ = false;
+    begun_.reset();
     file_.reset();
     create();
     try {
@@ -36,7 +37,7 @@ class TakeFolder : public takes::Sink {
       throw;
     }
     audio_size_ = 0;
-    has_begun_ = true;
+    begun_ = pass().id;
   }
 
   // The size only grows once the whole block is saved, so a repeat writes over any part that was.
@@ -55,7 +56,7 @@ class TakeFolder : public takes::Sink {
     if (file_ && std::fclose(file_.release()) != 0) fail();
     report_ << path().filename().string() << ": " << take.frames << " frames at " << take.position
             << ", with margins of " << take.lead_in << " and " << take.lead_out << "\n";
-    has_begun_ = false;
+    begun_.reset();
   }
 
   void skip() override {
@@ -63,7 +64,7 @@ class TakeFolder : public takes::Sink {
     remove_own_file();
     report_ << "skipped a silent pass\n";
     file_.reset();
-    has_begun_ = false;
+    begun_.reset();
   }
 
  private:
@@ -80,8 +81,11 @@ class TakeFolder : public takes::Sink {
     throw std::system_error(code, std::generic_category(), "can't save " + path().string());
   }
 
-  void require_begun() const {
-    if (has_begun_) return;
+  // Calls that come from no drain can't be told apart, so they're taken to be about one pass.
+  takes::Pass &pass() { return takes::current_pass ? *takes::current_pass : direct_pass_; }
+
+  void require_begun() {
+    if (begun_ == pass().id) return;
     throw std::system_error(std::make_error_code(std::errc::invalid_argument),
                             "the sink on " + folder_.string() + " didn't begin this pass");
   }
@@ -137,7 +141,8 @@ class TakeFolder : public takes::Sink {
   std::filesystem::path folder_;
   uint32_t rate_;
   std::ostream &report_;
-  bool has_begun_ = false;
+  takes::Pass direct_pass_;
+  std::optional<uint64_t> begun_;  // The id of the pass that's open here.
   std::unique_ptr<std::FILE, Close> file_;
   uint64_t audio_size_ = 0;
   int number_ = 1;

@@ -1,6 +1,7 @@
 // A C++ owner for the library's handle. The generated slicer.h documents each call.
 #pragma once
 
+#include <atomic>
 #include <cstdint>
 #include <new>
 #include <optional>
@@ -53,6 +54,14 @@ struct Sink {
   virtual void skip() = 0;
 };
 
+// A sink's calls don't say which pass they're about, so one that has to know can look here.
+struct Pass {
+  uint64_t id = 0;  // No two passes have the same, even from different slicers.
+};
+
+// The pass that this thread's drain is handing out, or null outside a drain.
+inline thread_local Pass *current_pass = nullptr;
+
 // Use it from one thread at a time.
 class Slicer {
  public:
@@ -86,14 +95,17 @@ class Slicer {
   void drain(Sink &sink) {
     // The sink hasn't taken the pending output yet, so it would be given that a second time.
     if (is_draining_) throw std::logic_error("drain was called from the sink");
-    const Raised draining(is_draining_);
+    const Draining draining(*this);
 
     for (;;) {
       const slicer_Output output = pending_ ? *pending_ : read();
       pending_ = output;
       switch (output.kind) {
         case slicer_Output_nothing: break;
-        case slicer_Output_begin: sink.begin(output.begin); break;
+        case slicer_Output_begin:
+          pass_ = {.id = ++pass_count_};
+          sink.begin(output.begin);
+          break;
         case slicer_Output_audio: sink.audio(std::span(buffer_).first(output.audio * channels_)); break;
         case slicer_Output_keep: sink.keep(output.keep); break;
         case slicer_Output_skip: sink.skip(); break;
@@ -105,12 +117,20 @@ class Slicer {
 
  private:
   static constexpr size_t buffer_frames = 1024;
+  static inline std::atomic<uint64_t> pass_count_ = 0;
 
-  // Keeps a flag true until its scope ends, even by a throw.
-  struct Raised {
-    explicit Raised(bool &flag) : flag(flag) { flag = true; }
-    ~Raised() { flag = false; }
-    bool &flag;
+  // Marks a drain as running until its scope ends, even by a throw.
+  struct Draining {
+    explicit Draining(Slicer &slicer) : slicer(slicer) {
+      slicer.is_draining_ = true;
+      current_pass = &slicer.pass_;
+    }
+    ~Draining() {
+      slicer.is_draining_ = false;
+      current_pass = outer_pass;
+    }
+    Slicer &slicer;
+    Pass *outer_pass = current_pass;  // A sink may drain another slicer.
   };
 
   // Every result that can fail has the same two kinds, in the same order.
@@ -140,6 +160,7 @@ class Slicer {
   // waits in the buffer.
   std::optional<slicer_Output> pending_;
   bool is_draining_ = false;
+  Pass pass_;
 };
 
 }  // namespace takes
