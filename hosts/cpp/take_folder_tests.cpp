@@ -264,6 +264,68 @@ void an_unfinished_take_isnt_continued_by_another_sinks_pass(const fs::path &top
   }
 }
 
+const std::string first_line = "take-1.wav: 48000 frames at 0, with margins of 100 and 100\n";
+const std::string not_saved = "not saved as " + first_line;
+
+void replace_with_a_copy(const fs::path &path) {
+  fs::copy_file(path, "copy");
+  fs::rename("copy", path);
+}
+
+// Ends a take of 48,000 frames that can't be saved in a, and then records one that can.
+void expect_loss_and_recovery(Recorder &recorder, Folder &a, const std::string &next_name) {
+  EXPECT(error_of([&] { recorder.end(a, sound); }).find("a/take-1.wav") != std::string::npos);
+  EXPECT(a.report.str() == not_saved);
+  recorder.slicer.drain(a.sink);
+  EXPECT(a.report.str() == not_saved);
+
+  recorder.record_and_end(a, 4800, sound);
+  EXPECT(a.report.str() ==
+         not_saved + next_name + ": 4800 frames at 48000, with margins of 100 and 100\n");
+  EXPECT(plays("a/" + next_name, 5000, sound));
+}
+
+void a_take_whose_file_is_replaced_isnt_saved(const fs::path &top) {
+  start_in(top);
+  Folder a("a");
+  Recorder recorder;
+  recorder.record(a, 960, sound);
+  replace_with_a_copy("a/take-1.wav");
+  recorder.push(a, 48000 - 960, sound);
+  expect_loss_and_recovery(recorder, a, "take-2.wav");
+  EXPECT(plays("a/take-1.wav", 760, sound));
+}
+
+void a_take_whose_file_is_deleted_or_renamed_isnt_saved(const fs::path &top) {
+  for (bool is_renamed : {false, true}) {
+    start_in(top);
+    Folder a("a");
+    Recorder recorder;
+    recorder.record(a, 960, sound);
+    if (is_renamed) {
+      fs::rename("a/take-1.wav", "a/mine.wav");
+    } else {
+      fs::remove("a/take-1.wav");
+    }
+    recorder.push(a, 48000 - 960, sound);
+    expect_loss_and_recovery(recorder, a, "take-1.wav");
+    if (is_renamed) EXPECT(plays("a/mine.wav", 48200, sound));
+  }
+}
+
+void the_sink_can_be_changed_once_a_take_is_reported_as_not_saved(const fs::path &top) {
+  start_in(top);
+  Folder a("a"), b("b");
+  Recorder recorder;
+  recorder.record(a, 48000, sound);
+  fs::remove_all("a");
+  EXPECT(error_of([&] { recorder.end(a, sound); }) != "");
+
+  recorder.record_and_end(b, 4800, sound);
+  EXPECT(a.report.str() == not_saved);
+  EXPECT(b.report.str() == "take-1.wav: 4800 frames at 48000, with margins of 100 and 100\n");
+}
+
 }  // namespace
 
 int main(int count, char **arguments) {
@@ -277,4 +339,7 @@ int main(int count, char **arguments) {
   a_relative_folder_stays_where_it_was(top);
   a_second_slicer_leaves_an_unfinished_take_alone(top);
   an_unfinished_take_isnt_continued_by_another_sinks_pass(top);
+  a_take_whose_file_is_replaced_isnt_saved(top);
+  a_take_whose_file_is_deleted_or_renamed_isnt_saved(top);
+  the_sink_can_be_changed_once_a_take_is_reported_as_not_saved(top);
 }
