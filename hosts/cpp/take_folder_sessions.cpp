@@ -42,7 +42,9 @@ class Session : takes::Sink {
     Folder *folder = nullptr;  // Where it began.
     fs::path name;             // The path that its file was made with.
     fs::path file;             // Where that file is now, if anywhere.
-    std::string written;       // The audio that its folder accepted.
+    std::string audio;         // All that the slicer has handed out.
+    std::string written;       // The part of that which its folder accepted.
+    bool is_reported = false;
   };
 
   int draw(int count) { return random_() % count; }
@@ -123,9 +125,17 @@ class Session : takes::Sink {
   }
 
   void audio(std::span<const float> samples) override {
+    if (one_in(30)) {  // This block goes to a sink of the recorder's own, which doesn't refuse it.
+      pass_.audio += bytes_of(samples);
+      return;
+    }
+
     if (!continue_pass([&] { folder_->sink.audio(samples); })) return;
     require(error_.empty() || has_filled_disk(), "a pass's own sink accepts its audio");
-    if (error_.empty()) pass_.written += bytes_of(samples);
+    if (error_.empty()) {
+      pass_.audio += bytes_of(samples);
+      pass_.written += bytes_of(samples);
+    }
     if (!pass_.file.empty()) {
       require(playable(files_[pass_.file]) == pass_.written, "a file plays what was written to it");
       expected_[pass_.file] = files_.at(pass_.file);
@@ -134,9 +144,19 @@ class Session : takes::Sink {
   }
 
   void keep(const takes::Take &take) override {
+    if (pass_.is_reported) {
+      observe([&] { folder_->sink.keep(take); });
+      require(error_.empty(), "only one drain fails for a take that isn't saved");
+      return conclude("");
+    }
+
     if (!continue_pass([&] { folder_->sink.keep(take); })) return;
-    require(error_.empty(), "a pass's own sink keeps it");
+    pass_.is_reported = true;
+    const bool is_saved = playable(contents(pass_.name)) == pass_.audio;
+    require(error_.empty() == is_saved, "a take is saved just if its name leads to all its audio");
+    require(is_saved || error_.find(pass_.name) != std::string::npos, "the error names the file");
     std::ostringstream line;
+    if (!is_saved) line << "not saved as ";
     line << pass_.name.filename().string() << ": " << take.frames << " frames at " << take.position
          << ", with margins of " << take.lead_in << " and " << take.lead_out << "\n";
     conclude(line.str());
