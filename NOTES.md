@@ -24,6 +24,7 @@
 10. What I play after a change of latency is placed by the new latency.
 11. A change of latency leaves my playhead, loop, punch range and Record as they were.
 12. Saving or skipping one pass never deletes or changes the file of another.
+13. If the report says that my take was saved, the file that it names held all of it at that time.
 
 ## Other rules that a user would notice
 - A pass is a stretch of recording over consecutive song positions. So a run-in from before the loop

@@ -3,6 +3,7 @@
 
 #include <sys/stat.h>
 
+#include <algorithm>
 #include <bit>
 #include <cerrno>
 #include <cstdio>
@@ -37,6 +38,8 @@ class TakeFolder : public takes::Sink {
       throw;
     }
     audio_size_ = 0;
+    loss_.clear();
+    direct_pass_ = {};
     begun_ = pass().id;
   }
 
@@ -52,11 +55,21 @@ class TakeFolder : public takes::Sink {
   }
 
   void keep(const takes::Take &take) override {
+    if (pass().is_given_up) return;  // This is the repeat of a call that threw, below.
     require_begun();
+    if (!loss_ && !name_leads_to(take)) loss_ = std::make_error_code(std::errc::io_error);
     if (file_ && std::fclose(file_.release()) != 0) fail();
-    report_ << path().filename().string() << ": " << take.frames << " frames at " << take.position
-            << ", with margins of " << take.lead_in << " and " << take.lead_out << "\n";
+
+    report_ << (loss_ ? "not saved as " : "") + path().filename().string() << ": " << take.frames
+            << " frames at " << take.position << ", with margins of " << take.lead_in << " and "
+            << take.lead_out << "\n";
+    if (loss_) report_.flush();  // The error may end the recorder.
     begun_.reset();
+
+    if (loss_) {
+      pass().is_given_up = true;
+      throw std::system_error(loss_, "the take wasn't saved as " + path().string());
+    }
   }
 
   void skip() override {
@@ -93,7 +106,7 @@ class TakeFolder : public takes::Sink {
   // With "x", a name that's taken is refused, even if another recorder has only just taken it.
   void create() {
     for (;; number_++) {
-      file_.reset(std::fopen(path().c_str(), "wbx"));
+      file_.reset(std::fopen(path().c_str(), "w+bx"));
       if (file_) break;
       if (errno != EEXIST) fail();
     }
@@ -102,15 +115,40 @@ class TakeFolder : public takes::Sink {
     std::setbuf(file_.get(), nullptr);
   }
 
-  // The file has to be open, since a new one may get its inode once it's deleted and closed.
-  bool is_own_file(const struct stat &named) const {
-    struct stat own;
-    return fstat(fileno(file_.get()), &own) == 0 && own.st_dev == named.st_dev &&
-           own.st_ino == named.st_ino;
+  // This is best asked while the file is open, since a new one may get its inode after that.
+  bool is_own_file(const struct stat &named) {
+    if (file_ && fstat(fileno(file_.get()), &own_) != 0) return false;
+    return own_.st_dev == named.st_dev && own_.st_ino == named.st_ino;
+  }
+
+  bool name_leads_to(const takes::Take &take) {
+    // Some of the audio may have been drained into another kind of sink.
+    if (audio_size_ < (take.lead_in + take.frames + take.lead_out) * sizeof(float)) return false;
+
+    struct stat named;
+    return stat(path().c_str(), &named) == 0 &&
+           uint64_t(named.st_size) >= header_size + audio_size_ &&
+           (is_own_file(named) || name_leads_to_a_copy());
+  }
+
+  // A copy that was made after the last write is as good as the file.
+  bool name_leads_to_a_copy() {
+    const std::unique_ptr<std::FILE, Close> copy(std::fopen(path().c_str(), "rb"));
+    if (!copy || !file_ || std::fseek(file_.get(), 0, SEEK_SET) != 0) return false;
+
+    char ours[8192], theirs[sizeof ours];
+    for (uint64_t left = header_size + audio_size_; left > 0;) {
+      const size_t size = std::min<uint64_t>(left, sizeof ours);
+      if (std::fread(ours, 1, size, file_.get()) != size) return false;
+      if (std::fread(theirs, 1, size, copy.get()) != size) return false;
+      if (!std::equal(ours, ours + size, theirs)) return false;
+      left -= size;
+    }
+    return true;
   }
 
   // By now the name may be another take's, or nobody's.
-  void remove_own_file() const {
+  void remove_own_file() {
     struct stat named;
     if (lstat(path().c_str(), &named) == 0) {
       if (is_own_file(named)) std::filesystem::remove(path());
@@ -144,6 +182,8 @@ class TakeFolder : public takes::Sink {
   takes::Pass direct_pass_;
   std::optional<uint64_t> begun_;  // The id of the pass that's open here.
   std::unique_ptr<std::FILE, Close> file_;
+  struct stat own_ = {};  // It outlasts the file, for a `keep` that's repeated as the report threw.
   uint64_t audio_size_ = 0;
+  std::error_code loss_;  // Why the take can't be saved.
   int number_ = 1;
 };

@@ -80,6 +80,7 @@ class Session : takes::Sink {
     const fs::path name = pass_.name, away = top_ / ("moved-" + std::to_string(step_));
     if (!fs::exists(name)) return;
 
+    std::string take = contents(name);
     fs::path moved_to;
     switch (draw(5)) {
       case 0: fs::remove(name); break;
@@ -102,7 +103,6 @@ class Session : takes::Sink {
 
     // Another session's take gets the name. Only its last sample tells it from the one before.
     if (!fs::exists(name) && one_in(2)) {
-      std::string take = expected_.at(name);
       if (take.size() > header_size) take.back()++;
       std::ofstream(name, std::ios::binary) << take;
     }

@@ -57,6 +57,10 @@ struct Sink {
 // A sink's calls don't say which pass they're about, so one that has to know can look here.
 struct Pass {
   uint64_t id = 0;  // No two passes have the same, even from different slicers.
+
+  // A sink sets this once it has said that the take can't be saved. It's kept here because the
+  // repeat of that `keep` may go to another sink.
+  bool is_given_up = false;
 };
 
 // The pass that this thread's drain is handing out, or null outside a drain.
