@@ -5,7 +5,7 @@ set -eu
 stet build --lib c slicer.stet -o dist/c
 
 compile() {
-  c++ -std=c++20 -O2 -Wall -Wextra -Werror -iquote dist/c -iquote hosts/cpp "$1" \
+  c++ -std=c++20 -O2 -Wall -Wextra -Werror -iquote dist/c -iquote hosts/cpp "$@" \
     dist/c/libslicer.a -pthread -o "dist/$(basename "$1" .cpp)"
 }
 
@@ -38,10 +38,10 @@ diff - dist/readme.txt <<END
 1500 frames at 1500, from input frame 2120
 END
 
-compile hosts/cpp/take_folder_tests.cpp
+compile hosts/cpp/take_folder_tests.cpp -Wl,--wrap=fclose
 dist/take_folder_tests dist/test-takes
 
-compile hosts/cpp/take_folder_sessions.cpp
+compile hosts/cpp/take_folder_sessions.cpp -Wl,--wrap=fclose
 dist/take_folder_sessions dist/test-takes
 
 compile hosts/cpp/demo.cpp

@@ -1,7 +1,9 @@
 // What the tests of the demo's sink share.
 #pragma once
 
+#include <fcntl.h>
 #include <sys/resource.h>
+#include <unistd.h>
 
 #include <csignal>
 #include <cstdlib>
@@ -38,6 +40,23 @@ std::string error_of(auto call, rlim_t room = RLIM_INFINITY) {
   }
   EXPECT(setrlimit(RLIMIT_FSIZE, &usual) == 0);
   return message;
+}
+
+// If this is set, the next close of a written file fails, and leaves it with this many bytes, as on
+// a network disk that's over its quota. It takes linking with --wrap=fclose.
+inline std::optional<off_t> size_after_failed_close;
+
+extern "C" int __real_fclose(std::FILE *file);
+
+extern "C" int __wrap_fclose(std::FILE *file) {
+  const bool is_written = (fcntl(fileno(file), F_GETFL) & O_ACCMODE) != O_RDONLY;
+  if (!size_after_failed_close || !is_written) return __real_fclose(file);
+
+  EXPECT(ftruncate(fileno(file), *size_after_failed_close) == 0);
+  size_after_failed_close.reset();
+  __real_fclose(file);
+  errno = EDQUOT;
+  return EOF;
 }
 
 inline std::string contents(const fs::path &path) {

@@ -326,6 +326,16 @@ void the_sink_can_be_changed_once_a_take_is_reported_as_not_saved(const fs::path
   EXPECT(b.report.str() == "take-1.wav: 4800 frames at 48000, with margins of 100 and 100\n");
 }
 
+void a_take_whose_file_fails_to_close_isnt_saved(const fs::path &top) {
+  start_in(top);
+  Folder a("a");
+  Recorder recorder;
+  recorder.record(a, 48000, sound);
+  size_after_failed_close = header_size + 1024 * sizeof(float);
+  expect_loss_and_recovery(recorder, a, "take-2.wav");
+  EXPECT(contents("a/take-1.wav").substr(header_size) == bytes_of(std::vector(1024, sound)));
+}
+
 }  // namespace
 
 int main(int count, char **arguments) {
@@ -342,4 +352,5 @@ int main(int count, char **arguments) {
   a_take_whose_file_is_replaced_isnt_saved(top);
   a_take_whose_file_is_deleted_or_renamed_isnt_saved(top);
   the_sink_can_be_changed_once_a_take_is_reported_as_not_saved(top);
+  a_take_whose_file_fails_to_close_isnt_saved(top);
 }
