@@ -150,9 +150,10 @@ class Session : takes::Sink {
       return conclude("");
     }
 
+    const bool closes = draw_close();
     if (!continue_pass([&] { folder_->sink.keep(take); })) return;
     pass_.is_reported = true;
-    const bool is_saved = playable(contents(pass_.name)) == pass_.audio;
+    const bool is_saved = closes && playable(contents(pass_.name)) == pass_.audio;
     require(error_.empty() == is_saved, "a take is saved just if its name leads to all its audio");
     require(is_saved || error_.find(pass_.name) != std::string::npos, "the error names the file");
     std::ostringstream line;
@@ -163,10 +164,19 @@ class Session : takes::Sink {
   }
 
   void skip() override {
+    draw_close();
     if (!continue_pass([&] { folder_->sink.skip(); })) return;
     require(error_.empty(), "a pass's own sink skips it");
     if (pass_.file == pass_.name) expected_.erase(pass_.name);
     conclude("skipped a silent pass\n");
+  }
+
+  // Sometimes has the verdict's close fail, and lose the end of the file. Returns false if so.
+  bool draw_close() {
+    if (folder_ != pass_.folder || !one_in(5)) return true;
+    size_after_failed_close = draw(header_size + pass_.written.size());
+    if (!pass_.file.empty()) expected_.at(pass_.file).resize(*size_after_failed_close);
+    return false;
   }
 
   // Makes a call that follows `begin`, and returns whether it went to the pass's own sink.
