@@ -103,10 +103,10 @@ file as it arrives, and adds a line to its report for each verdict.
   `std::system_error`, touches no file and reports nothing. Drain into the first sink to complete
   the pass, so when you change folder, hold on to that sink until then.
 - **A take is only reported as saved if its name leads to all of its audio.** If it doesn't when the
-  take is kept, as when the file was deleted, renamed or replaced, the report gets the take's usual
-  line, begun with `not saved as `. That drain then throws a `std::system_error` that names the
-  file. No file is removed, so look for what's left of the take. The next drain goes on to later
-  passes, in this sink or another.
+  take is kept, as when the file was deleted, renamed or replaced, or if the file fails to close,
+  the report gets the take's usual line, begun with `not saved as `. That drain then throws a
+  `std::system_error` that names the file. No file is removed, so look for what's left of the take.
+  The next drain goes on to later passes, in this sink or another.
 - **A skip removes only its own pass's file.** If that's no longer under its name, the skip is
   reported as usual, and the silent file stays where it went.
 - **An unfinished take stays as it is, and isn't reported.** If you drop a slicer without `finish`

@@ -58,7 +58,7 @@ class TakeFolder : public takes::Sink {
     if (pass().is_given_up) return;  // This is the repeat of a call that threw, below.
     require_begun();
     if (!loss_ && !name_leads_to(take)) loss_ = std::make_error_code(std::errc::io_error);
-    if (file_ && std::fclose(file_.release()) != 0) fail();
+    if (file_ && std::fclose(file_.release()) != 0) loss_.assign(errno, std::generic_category());
 
     report_ << (loss_ ? "not saved as " : "") + path().filename().string() << ": " << take.frames
             << " frames at " << take.position << ", with margins of " << take.lead_in << " and "
