@@ -1,6 +1,7 @@
 // Tests the demo's sink when things go wrong around it. It works in the folder that it's given.
 #include <algorithm>
 #include <numeric>
+#include <thread>
 
 #include "folder_testing.hpp"
 
@@ -336,6 +337,94 @@ void a_take_whose_file_fails_to_close_isnt_saved(const fs::path &top) {
   EXPECT(contents("a/take-1.wav").substr(header_size) == bytes_of(std::vector(1024, sound)));
 }
 
+void a_take_is_saved_in_a_copy_only_if_that_has_every_byte(const fs::path &top) {
+  for (bool is_altered : {false, true}) {
+    start_in(top);
+    Folder a("a");
+    Recorder recorder;
+    recorder.record(a, 48000, sound);
+    recorder.slicer.finish();
+    replace_with_a_copy("a/take-1.wav");
+    if (is_altered) std::fstream("a/take-1.wav").seekp(-1, std::ios::end).put(0);
+    EXPECT(try_drain(recorder.slicer, a.sink) == !is_altered);
+    const std::string line = "take-1.wav: 47700 frames at 0, with margins of 100 and 0\n";
+    EXPECT(a.report.str() == (is_altered ? "not saved as " + line : line));
+  }
+}
+
+void a_verdict_can_be_repeated_if_the_report_throws(const fs::path &top) {
+  const std::string line = "take-1.wav: 9300 frames at 0, with margins of 100 and 0\n";
+  for (const std::string &expected : {skipped, line, "not saved as " + line}) {
+    start_in(top);
+    std::stringbuf broken(std::ios::in), working;
+    std::ostream report(&broken);
+    report.exceptions(std::ios::badbit);
+    TakeFolder sink("a", 48000, report);
+    const takes::Take take = {0, 9300, 100, 0, 300, slicer_Coverage_free};
+    auto verdict = [&] { expected == skipped ? sink.skip() : sink.keep(take); };
+
+    sink.begin({0, 100});
+    sink.audio(std::vector(9400, expected == skipped ? silence : sound));
+    EXPECT(error_of(verdict) != "");
+    report.rdbuf(&working);
+    if (expected.starts_with("not saved")) {
+      fs::remove("a/take-1.wav");
+      EXPECT(error_of(verdict) != "");
+    }
+    verdict();
+    EXPECT(working.str() == expected);
+
+    sink.begin({0, 100});
+    sink.audio(std::vector(9400, sound));
+    sink.keep(take);
+    EXPECT(working.str().starts_with(expected + "take-"));
+  }
+}
+
+void recorders_on_several_threads_can_share_a_folder(const fs::path &top) {
+  start_in(top);
+  fs::create_directory("a");
+  std::vector<std::thread> threads;
+  for (float level : {0.1f, 0.2f, 0.3f, 0.4f}) {
+    threads.emplace_back([level] {
+      Folder a("a");
+      Recorder recorder;
+      for (int pass = 0; pass < 50; pass++) recorder.record_and_end(a, 4800, pass % 2 * level);
+
+      std::istringstream report(a.report.str());
+      for (std::string line; std::getline(report, line);) {
+        EXPECT(line + "\n" == skipped || plays("a/" + line.substr(0, line.find(':')), 5000, level));
+      }
+    });
+  }
+  for (std::thread &thread : threads) thread.join();
+  EXPECT(files_in("a").size() == 4 * 25);
+}
+
+void a_take_isnt_saved_in_an_emptied_file_or_a_pipe(const fs::path &top) {
+  for (bool is_pipe : {false, true}) {
+    start_in(top);
+    Folder a("a");
+    Recorder recorder;
+    recorder.record(a, 960, sound);
+    recorder.slicer.finish();
+    fs::resize_file("a/take-1.wav", 0);
+    if (is_pipe) EXPECT(fs::remove("a/take-1.wav") && mkfifo("a/take-1.wav", 0600) == 0);
+    EXPECT(!try_drain(recorder.slicer, a.sink) && a.report.str().starts_with("not saved as "));
+  }
+}
+
+void a_begin_that_fails_leaves_no_pass_open(const fs::path &top) {
+  start_in(top);
+  Folder a("a");
+  a.sink.begin({});
+  a.sink.audio(std::vector(100, sound));
+  const Files unfinished = files_in("a");
+  EXPECT(error_of([&] { a.sink.begin({}); }, 0) != "");
+  EXPECT(error_of([&] { a.sink.audio(std::vector(100, sound)); }) != "");
+  EXPECT(files_in("a") == unfinished);
+}
+
 }  // namespace
 
 int main(int count, char **arguments) {
@@ -353,4 +442,9 @@ int main(int count, char **arguments) {
   a_take_whose_file_is_deleted_or_renamed_isnt_saved(top);
   the_sink_can_be_changed_once_a_take_is_reported_as_not_saved(top);
   a_take_whose_file_fails_to_close_isnt_saved(top);
+  a_take_is_saved_in_a_copy_only_if_that_has_every_byte(top);
+  a_verdict_can_be_repeated_if_the_report_throws(top);
+  recorders_on_several_threads_can_share_a_folder(top);
+  a_take_isnt_saved_in_an_emptied_file_or_a_pipe(top);
+  a_begin_that_fails_leaves_no_pass_open(top);
 }
