@@ -55,9 +55,9 @@ class TakeFolder : public takes::Sink {
   }
 
   void keep(const takes::Take &take) override {
-    if (pass().is_given_up) return;  // This is the repeat of a call that threw, below.
+    if (pass().is_given_up && !has_begun()) return;  // It's the repeat of a call that threw, below.
     require_begun();
-    if (!loss_ && !name_leads_to(take)) loss_ = std::make_error_code(std::errc::io_error);
+    if (!name_leads_to(take)) loss_ = std::make_error_code(std::errc::io_error);
     if (file_ && std::fclose(file_.release()) != 0) loss_.assign(errno, std::generic_category());
 
     report_ << (loss_ ? "not saved as " : "") + path().filename().string() << ": " << take.frames
@@ -97,8 +97,10 @@ class TakeFolder : public takes::Sink {
   // Calls that come from no drain can't be told apart, so they're taken to be about one pass.
   takes::Pass &pass() { return takes::current_pass ? *takes::current_pass : direct_pass_; }
 
+  bool has_begun() { return begun_ == pass().id; }
+
   void require_begun() {
-    if (begun_ == pass().id) return;
+    if (has_begun()) return;
     throw std::system_error(std::make_error_code(std::errc::invalid_argument),
                             "the sink on " + folder_.string() + " didn't begin this pass");
   }

@@ -425,6 +425,35 @@ void a_begin_that_fails_leaves_no_pass_open(const fs::path &top) {
   EXPECT(files_in("a") == unfinished);
 }
 
+void a_backup_folder_reports_a_take_that_the_other_lost(const fs::path &top) {
+  struct Both : takes::Sink {
+    void begin(const takes::Start &start) override { a.sink.begin(start); b.sink.begin(start); }
+    void audio(std::span<const float> block) override { a.sink.audio(block); b.sink.audio(block); }
+    void keep(const takes::Take &take) override { a.sink.keep(take); b.sink.keep(take); }
+    void skip() override { a.sink.skip(); b.sink.skip(); }
+
+    Folder a{"a"}, b{"b"};
+  };
+
+  for (bool is_lost_in_a : {true, false}) {
+    start_in(top);
+    Both both;
+    takes::Slicer slicer(Recorder::settings);
+    slicer.record();
+    slicer.play();
+    slicer.push(std::vector(960, sound));
+    slicer.drain(both);
+    fs::remove(is_lost_in_a ? "a/take-1.wav" : "b/take-1.wav");
+    slicer.finish();
+    EXPECT(!try_drain(slicer, both));
+
+    slicer.drain(both);
+    const std::string line = "take-1.wav: 660 frames at 0, with margins of 100 and 0\n";
+    EXPECT((is_lost_in_a ? both.a : both.b).report.str() == "not saved as " + line);
+    EXPECT((is_lost_in_a ? both.b : both.a).report.str() == line);
+  }
+}
+
 }  // namespace
 
 int main(int count, char **arguments) {
@@ -447,4 +476,5 @@ int main(int count, char **arguments) {
   recorders_on_several_threads_can_share_a_folder(top);
   a_take_isnt_saved_in_an_emptied_file_or_a_pipe(top);
   a_begin_that_fails_leaves_no_pass_open(top);
+  a_backup_folder_reports_a_take_that_the_other_lost(top);
 }
