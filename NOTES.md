@@ -1,10 +1,7 @@
 # Notes
 
 ## Open questions about the spec
-- Is it right to refuse a lower latency just after Stop? The ticket only names a playing song as
-  busy. But if the last pass is still on its way in, a low enough latency would start the next pass
-  on input that belongs to that one, against rule 3. Cutting either pass short would break rule 4 or
-  7. So just those values are refused as busy, until enough input has been pushed.
+None.
 
 ## Rules that must always hold
 1. What I played is what's in the take. Kept audio is never altered.

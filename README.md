@@ -235,6 +235,8 @@ It prints:
   on input that belongs to the last one. That lasts until the end of the last pass is due within the
   new latency. Keep pushing, and try again before Play. The wait from Stop is at most that pass's
   latency less the new one. Until the call is accepted, the old latency holds.
+- **That wait counts input frames, not time,** so it doesn't pass while the device is closed. Let
+  the last take arrive before you close the device.
 
 ## What's proved
 These hold for any input and any order of events. The claims are in slicer.stet and proved.stet.
