@@ -76,3 +76,13 @@ Changing the latency:
 - While the song is stopped, a latency is refused as busy only if it's less than the number of input
   frames that have yet to come before the last recorded pass is all in, not counting its lead-out.
   After `finish`, none are to come.
+
+Saving to a folder:
+- A pass belongs to the sink whose `begin` succeeded. A `begin` that fails leaves no file, so its
+  repeat may go to another sink.
+- A take counts as saved if its name is a link to its file, or a copy that has every byte of it. A
+  skip leaves such a link or copy alone.
+- A take is reported as not saved if some of its audio was drained into a recorder's own sink.
+- If a take's name is free again when the next pass begins, that pass gets it, even if the take was
+  reported as not saved.
+- A folder that's moved or deleted isn't made again. No pass can begin in it until it's back.

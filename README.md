@@ -112,6 +112,14 @@ file as it arrives, and adds a line to its report for each verdict.
 - **An unfinished take stays as it is, and isn't reported.** If you drop a slicer without `finish`
   and use its sink for a new one, the next pass gets its own file.
 - **A relative folder means what it did when the sink was made.**
+- **A write that fails can be repeated** by draining again, with nothing lost and no extra file.
+
+It has these limits:
+- It may not notice a file that's changed in the very instant of a verdict.
+- It may not notice another program writing inside its file.
+- It may not notice two live slicers sharing it, so give each its own sink. They can share a folder.
+- It tells passes apart by the drain that's running on its thread. So if a sink of your own passes
+  calls on to it, do that during each call.
 
 ## Punch in and out
 To mend one phrase, loop a longer stretch and set a punch range on the phrase. Leave Record on, and
@@ -298,8 +306,10 @@ latency and for when each event happened, and they don't cover running out of me
 - The C++ wrapper and the demo: that each call reaches the right function, and that a sink which
   throws, or calls the slicer, is given everything once. Undoing half a write is up to your sink,
   and nothing checks it.
-- The demo's sink: that it gives a new file a name that's free, and survives a disk that fills at
-  any byte. REVIEWS.md has three cases in which it loses audio.
+- The demo's sink, and all that "Save to a folder" says: that saving or skipping one pass never
+  deletes or changes the file of another, and that a take which is reported as saved is all in the
+  file that's named. Drawn sessions check every file and the report after each call, while they
+  change sinks, drop slicers, move files and fill the disk. A close that fails is only simulated.
 - That a slicer which is too big for memory throws, and doesn't end the process.
 - That a NaN keeps its payload bits, since the proofs count all NaNs as one value.
 - Which settings are accepted, and which problem a refusal names.

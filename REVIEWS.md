@@ -1,4 +1,6 @@
 # Reviews
+Each review describes the code of its time. The five bugs in the demo's sink have since been fixed,
+and the owner has kept the refusal of a lower latency. The wrapper's leak after `bad_alloc` is open.
 
 ## 2027-01-08, at dfcbeb6 (a second look at the same code)
 I looked where the review below didn't: at the host's side of each call, and at what a recorder does

@@ -18,6 +18,8 @@
 
 // Writes each pass to disk as it arrives, as a mono WAV file of floats, and tells `report` where
 // each take goes in the song. A call that throws can be repeated, and leaves a file that plays.
+// But a take that can't be saved is reported as such, and the repeat of its `keep` does nothing.
+// "Save to a folder" in README.md has the rules and their limits.
 class TakeFolder : public takes::Sink {
  public:
   TakeFolder(std::filesystem::path folder, uint32_t rate, std::ostream &report)
