@@ -577,3 +577,39 @@ test "once the input has finished, a lower latency is accepted, and adds nothing
   recorder.drain()
   expect recorder.sources() == [(0, 10, 3), (0, 8, 13)] and recorder.start is none
 }
+
+test "a span's limits are checked before its order, and one that's refused changes nothing" {
+  var recorder = punching()
+  for (start, end) in [((1 << 60) + 1, 0), (0, -(1 << 60) - 1)] {
+    expect recorder.slicer.set_loop(start, end) fails :bad_position
+    expect recorder.slicer.set_punch(start, end) fails :bad_position
+  }
+
+  expect recorder.slicer.set_loop(1 << 60, 0) fails :empty_loop
+  expect recorder.slicer.set_punch(1 << 60, 0) fails :empty_range
+  recorder.roll(160)
+  recorder.stop_for(10)
+
+  expect recorder.sources() == [(30, 50, 33), (30, 50, 133)]
+  expect recorder.saved.all(saved => saved.cut.coverage is :whole)
+}
+
+test "passes that only a late Record reached hold up a lower latency, and keep their own" {
+  var recorder = Recorder(studio)
+  recorder.slicer.set_latency(25)
+  recorder.slicer.set_loop(-10, 0)
+  recorder.slicer.set_punch(-8, -3)
+  recorder.slicer.jump(-10)
+  recorder.slicer.play()
+  recorder.perform(25)
+  recorder.slicer.record()
+  recorder.slicer.stop()
+  expect recorder.slicer.set_latency(24) fails :busy
+  recorder.slicer.set_latency(30)
+  recorder.perform(27)
+
+  expect recorder.sources() == [(-8, -3, 27), (-8, -3, 37), (-8, -5, 47)]
+  expect recorder.saved.map(saved => saved.cut.coverage) == [:whole, :whole, :partial]
+  expect recorder.saved.map(saved => saved.samples)
+    == [counting(26, 34), counting(36, 44), counting(46, 52)]
+}

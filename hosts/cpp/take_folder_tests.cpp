@@ -95,7 +95,8 @@ const std::string skipped = "skipped a silent pass\n";
 
 // A sink and its report.
 struct Folder {
-  explicit Folder(const fs::path &path) : sink(path, 48000, report) {}
+  explicit Folder(const fs::path &path, uint32_t rate = 48000) : sink(path, rate, report) {}
+  operator takes::Sink &() { return sink; }
 
   std::ostringstream report;
   TakeFolder sink;
@@ -103,27 +104,27 @@ struct Folder {
 
 // Pushes blocks of 480 frames of one level, with a drain after each.
 struct Recorder {
-  void push(Folder &folder, int frames, float level) {
+  void push(takes::Sink &sink, int frames, float level) {
     for (int at = 0; at < frames; at += 480) {
       slicer.push(std::vector<float>(480, level));
-      slicer.drain(folder.sink);
+      slicer.drain(sink);
     }
   }
 
-  void record(Folder &folder, int frames, float level) {
+  void record(takes::Sink &sink, int frames, float level) {
     slicer.record();
     slicer.play();
-    push(folder, frames, level);
+    push(sink, frames, level);
   }
 
-  void end(Folder &folder, float level) {
+  void end(takes::Sink &sink, float level) {
     slicer.stop();
-    push(folder, 480, level);
+    push(sink, 480, level);
   }
 
-  void record_and_end(Folder &folder, int frames, float level) {
-    record(folder, frames, level);
-    end(folder, level);
+  void record_and_end(takes::Sink &sink, int frames, float level) {
+    record(sink, frames, level);
+    end(sink, level);
   }
 
   static constexpr takes::Settings settings = {
@@ -454,6 +455,70 @@ void a_backup_folder_reports_a_take_that_the_other_lost(const fs::path &top) {
   }
 }
 
+std::string little_endian(uint32_t number, int size) {
+  std::string bytes;
+  for (int i = 0; i < size; i++) bytes += char(number >> 8 * i);
+  return bytes;
+}
+
+void a_take_is_a_mono_wav_file_of_floats(const fs::path &top) {
+  start_in(top);
+  Folder a("a", 44100);
+  Recorder().record_and_end(a, 4800, sound);
+
+  auto u16 = [](uint16_t number) { return little_endian(number, 2); };
+  auto u32 = [](uint32_t number) { return little_endian(number, 4); };
+  const std::string format = u16(3) + u16(1) + u32(44100) + u32(176400) + u16(4) + u16(32);
+  const std::string wav = contents("a/take-1.wav");
+  EXPECT(wav.size() == 20044);
+  EXPECT(wav.starts_with("RIFF" + u32(20036) + "WAVEfmt " + u32(16) + format + "data" + u32(20000)));
+}
+
+void the_line_of_a_take_that_isnt_saved_is_flushed(const fs::path &top) {
+  start_in(top);
+  std::ofstream report("report.txt");
+  TakeFolder sink("a", 48000, report);
+  Recorder recorder;
+  recorder.record(sink, 4800, sound);
+  fs::remove("a/take-1.wav");
+  EXPECT(error_of([&] { recorder.end(sink, sound); }) != "");
+  EXPECT(contents("report.txt") ==
+         "not saved as take-1.wav: 4800 frames at 0, with margins of 100 and 100\n");
+}
+
+void a_pass_waits_for_a_deleted_folder_to_come_back(const fs::path &top) {
+  start_in(top);
+  Folder a("a");
+  fs::remove("a");
+  Recorder recorder;
+  EXPECT(error_of([&] { recorder.record(a, 480, sound); }) != "");
+  EXPECT(!try_drain(recorder.slicer, a.sink));
+  EXPECT(!fs::exists("a"));
+
+  fs::create_directory("a");
+  recorder.slicer.drain(a.sink);
+  recorder.push(a, 9 * 480, sound);
+  recorder.end(a, sound);
+  EXPECT(a.report.str() == "take-1.wav: 4800 frames at 0, with margins of 100 and 100\n");
+  EXPECT(plays("a/take-1.wav", 5000, sound));
+}
+
+void two_slicers_on_one_thread_can_share_a_folder(const fs::path &top) {
+  start_in(top);
+  Folder first("a"), second("a");
+  Recorder resting, playing;
+  for (int block = 0; block < 10; block++) {
+    resting.record(first, 480, silence);
+    playing.record(second, 480, sound);
+  }
+  resting.end(first, silence);
+  playing.end(second, sound);
+
+  EXPECT(first.report.str() == skipped);
+  EXPECT(second.report.str() == "take-2.wav: 4800 frames at 0, with margins of 100 and 100\n");
+  EXPECT(files_in("a").size() == 1 && plays("a/take-2.wav", 5000, sound));
+}
+
 }  // namespace
 
 int main(int count, char **arguments) {
@@ -477,4 +542,8 @@ int main(int count, char **arguments) {
   a_take_isnt_saved_in_an_emptied_file_or_a_pipe(top);
   a_begin_that_fails_leaves_no_pass_open(top);
   a_backup_folder_reports_a_take_that_the_other_lost(top);
+  a_take_is_a_mono_wav_file_of_floats(top);
+  the_line_of_a_take_that_isnt_saved_is_flushed(top);
+  a_pass_waits_for_a_deleted_folder_to_come_back(top);
+  two_slicers_on_one_thread_can_share_a_folder(top);
 }
