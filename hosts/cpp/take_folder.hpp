@@ -4,7 +4,6 @@
 #include <sys/stat.h>
 
 #include <algorithm>
-#include <bit>
 #include <cerrno>
 #include <cstdio>
 #include <filesystem>
@@ -15,6 +14,7 @@
 #include <system_error>
 
 #include "take_slicer.hpp"
+#include "wav.hpp"
 
 // Writes each pass to disk as it arrives, as a mono WAV file of floats, and tells `report` where
 // each take goes in the song. A call that throws can be repeated, and leaves a file that plays.
@@ -49,9 +49,11 @@ class TakeFolder : public takes::Sink {
   void audio(std::span<const float> samples) override {
     require_begun();
     const uint64_t new_size = audio_size_ + samples.size_bytes();
-    if (new_size > UINT32_MAX - 36) throw std::runtime_error("the take is too long for a WAV file");
+    if (new_size > takes::wav::max_audio_size) {
+      throw std::runtime_error("the take is too long for a WAV file");
+    }
 
-    write_at(header_size + audio_size_, std::as_bytes(samples));
+    write_at(takes::wav::header_size + audio_size_, std::as_bytes(samples));
     write_header(new_size);
     audio_size_ = new_size;
   }
@@ -83,8 +85,6 @@ class TakeFolder : public takes::Sink {
   }
 
  private:
-  static constexpr uint64_t header_size = 44;
-
   struct Close {
     void operator()(std::FILE *file) const { std::fclose(file); }
   };
@@ -131,7 +131,7 @@ class TakeFolder : public takes::Sink {
 
     struct stat named;
     return stat(path().c_str(), &named) == 0 &&
-           uint64_t(named.st_size) >= header_size + audio_size_ &&
+           uint64_t(named.st_size) >= takes::wav::header_size + audio_size_ &&
            (is_own_file(named) || name_leads_to_a_copy());
   }
 
@@ -141,7 +141,7 @@ class TakeFolder : public takes::Sink {
     if (!copy || !file_ || std::fseek(file_.get(), 0, SEEK_SET) != 0) return false;
 
     char ours[8192], theirs[sizeof ours];
-    for (uint64_t left = header_size + audio_size_; left > 0;) {
+    for (uint64_t left = takes::wav::header_size + audio_size_; left > 0;) {
       const size_t size = std::min<uint64_t>(left, sizeof ours);
       if (std::fread(ours, 1, size, file_.get()) != size) return false;
       if (std::fread(theirs, 1, size, copy.get()) != size) return false;
@@ -167,16 +167,7 @@ class TakeFolder : public takes::Sink {
   }
 
   void write_header(uint32_t size) {
-    static_assert(std::endian::native == std::endian::little);
-    auto tag = [](const char *name) {
-      return uint32_t(name[0] | name[1] << 8 | name[2] << 16 | name[3] << 24);
-    };
-    const uint32_t float_mono = 3 | 1 << 16, four_bytes_of_32_bits = 4 | 32 << 16;
-    const uint32_t header[header_size / 4] = {
-        tag("RIFF"), 36 + size, tag("WAVE"),
-        tag("fmt "), 16, float_mono, rate_, 4 * rate_, four_bytes_of_32_bits,
-        tag("data"), size,
-    };
+    const takes::wav::Header header = takes::wav::header(rate_, size);
     write_at(0, std::as_bytes(std::span(header)));
   }
 
