@@ -2,12 +2,13 @@
 #pragma once
 
 #include <filesystem>
-#include <optional>
 #include <ostream>
 #include <string>
 #include <system_error>
 
 #include "own_file.hpp"
+#include "pass_slot.hpp"
+#include "take_report.hpp"
 #include "take_slicer.hpp"
 #include "wav.hpp"
 
@@ -25,7 +26,7 @@ class TakeFolder : public takes::Sink {
 
   // If the last pass never got its verdict, its file stays as it is.
   void begin(const takes::Start &) override {
-    draft_.reset();
+    slot_.close();
     takes::OwnFile file = create_file();
     try {
       write_header(file, 0);
@@ -33,8 +34,7 @@ class TakeFolder : public takes::Sink {
       file.remove();  // The repeat makes another.
       throw;
     }
-    direct_pass_ = {};
-    draft_ = Draft{.pass_id = pass().id, .file = std::move(file)};
+    slot_.open({.file = std::move(file)});
   }
 
   // The size only grows once the whole block is saved, so a repeat writes over any part that was.
@@ -51,43 +51,33 @@ class TakeFolder : public takes::Sink {
   }
 
   void keep(const takes::Take &take) override {
-    if (pass().is_given_up && !has_begun()) return;  // It's the repeat of a call that threw, below.
+    if (slot_.is_repeat_after_giving_up()) return;
 
     Draft &draft = own_draft();
     if (!draft.name_leads_to(take)) draft.loss = std::make_error_code(std::errc::io_error);
     if (const std::error_code error = draft.file.close()) draft.loss = error;
+    if (draft.loss) give_up(draft, take);
 
-    report_ << (draft.loss ? "not saved as " : "") + draft.file.path().filename().string() << ": "
-            << take.frames << " frames at " << take.position << ", with margins of "
-            << take.lead_in << " and " << take.lead_out << "\n";
-    if (draft.loss) {
-      report_.flush();  // The error may end the recorder.
-      const std::system_error error(draft.loss,
-                                    "the take wasn't saved as " + draft.file.path().string());
-      draft_.reset();
-      pass().is_given_up = true;
-      throw error;
-    }
-
-    draft_.reset();
+    report_.saved(draft.name(), take);
+    slot_.close();
   }
 
   void skip() override {
     own_draft().file.remove();
-    report_ << "skipped a silent pass\n";
-    draft_.reset();
+    report_.skipped();
+    slot_.close();
   }
 
  private:
   // All that's known of a pass, from its `begin` to its verdict.
   struct Draft {
-    uint64_t pass_id;
     takes::OwnFile file;
     uint64_t audio_size = 0;
 
     // Why the take can't be saved. It's kept for a `keep` that's repeated because the report threw.
     std::error_code loss = {};
 
+    std::string name() const { return file.path().filename().string(); }
     uint64_t file_size() const { return takes::wav::header_size + audio_size; }
 
     bool name_leads_to(const takes::Take &take) const {
@@ -97,16 +87,19 @@ class TakeFolder : public takes::Sink {
     }
   };
 
-  // Calls that come from no drain can't be told apart, so they're taken to be about one pass.
-  takes::Pass &pass() { return takes::current_pass ? *takes::current_pass : direct_pass_; }
-
-  bool has_begun() { return draft_ && draft_->pass_id == pass().id; }
-
   // Refuses the rest of a pass that this sink didn't begin.
   Draft &own_draft() {
-    if (has_begun()) return *draft_;
+    if (Draft *draft = slot_.find()) return *draft;
     throw std::system_error(std::make_error_code(std::errc::invalid_argument),
                             "the sink on " + folder_.string() + " didn't begin this pass");
+  }
+
+  [[noreturn]] void give_up(const Draft &draft, const takes::Take &take) {
+    report_.not_saved(draft.name(), take);
+    const std::system_error error(draft.loss,
+                                  "the take wasn't saved as " + draft.file.path().string());
+    slot_.give_up();  // This destroys the draft.
+    throw error;
   }
 
   takes::OwnFile create_file() {
@@ -123,8 +116,7 @@ class TakeFolder : public takes::Sink {
 
   std::filesystem::path folder_;
   uint32_t rate_;
-  std::ostream &report_;
-  takes::Pass direct_pass_;
-  std::optional<Draft> draft_;
-  int number_ = 1;  // That of the latest file, which is the first that the next pass tries.
+  takes::Report report_;
+  takes::PassSlot<Draft> slot_;
+  int number_ = 1;  // The latest file's number, which the next pass tries first.
 };

@@ -9,6 +9,8 @@
 #include <stdexcept>
 #include <vector>
 
+#include "pass_slot.hpp"
+
 // Without this, g++ warns about any class that has one of the library's structs as a member.
 #define STET_HIDES_NOTHING
 #include "slicer.h"
@@ -53,18 +55,6 @@ struct Sink {
   virtual void keep(const Take &take) = 0;
   virtual void skip() = 0;
 };
-
-// A sink's calls don't say which pass they're about, so one that has to know can look here.
-struct Pass {
-  uint64_t id = 0;  // No two passes have the same, even from different slicers.
-
-  // A sink sets this once it has said that the take can't be saved. It's kept here because the
-  // repeat of that `keep` may go to another sink.
-  bool is_given_up = false;
-};
-
-// The pass that this thread's drain is handing out, or null outside a drain.
-inline thread_local Pass *current_pass = nullptr;
 
 // Use it from one thread at a time.
 class Slicer {
