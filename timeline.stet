@@ -1,7 +1,8 @@
 // Turns the transport's events into a queue of recorded passes.
 //
 // Time here is the output's: frame n is the nth frame that the device played. Nothing in this
-// module knows about audio, and the latency is only noted on each pass.
+// module knows about audio. The latency never cuts a pass. It says where each one arrives in the
+// input, which is how `would_overlap` tells whether a lower latency has to wait.
 
 import ./playhead { Playhead, Position, Span, max_position, successor }
 
@@ -189,7 +190,7 @@ pub spec fn Timeline.breaks_at(self, frame: Int) -> Bool {
 // Returns the input frame that has what was played along with this frame.
 pub spec fn Timeline.arrival(self, frame: Int) -> Int { frame + @latencies[frame] }
 
-pub fn Timeline.new(reach_back: Size, latency: Latency = 0) -> Timeline {
+pub fn Timeline.new(reach_back: Size, latency: Latency) -> Timeline {
   claim result.now() == 0 and result.reach_back == reach_back
   claim not result.is_playing and not result.is_recording
 

@@ -17,7 +17,7 @@ fn Timeline.inputs(edit self) -> List<(Int, Int)> {
 }
 
 fn recording_from(position: Position) -> Timeline {
-  var timeline = Timeline(reach_back: 0)
+  var timeline = Timeline(reach_back: 0, latency: 0)
   timeline.jump(position)
   timeline.record()
   timeline.play()
@@ -49,7 +49,7 @@ test "a jump starts a pass, unless it goes nowhere" {
 }
 
 test "Record waits for Play, and Stop ends it" {
-  var timeline = Timeline(reach_back: 0)
+  var timeline = Timeline(reach_back: 0, latency: 0)
   timeline.record()
   timeline.advance(7)
   timeline.play()
@@ -74,7 +74,7 @@ test "a pass is visible while it grows, and a second Record changes nothing" {
 
 // Plays a loop of ten frames for a while, and then presses Record.
 fn pressed_late(after: Size, reach_back: Size) -> Timeline {
-  var timeline = Timeline(reach_back)
+  var timeline = Timeline(reach_back, latency: 0)
   timeline.advance(50)
   timeline.set_loop(Span { start: 0, end: 10 })
   timeline.play()
@@ -105,7 +105,7 @@ test "a late Record doesn't take again what's already recorded" {
 }
 
 test "Record doesn't reach across Stop" {
-  var timeline = Timeline(reach_back: 30)
+  var timeline = Timeline(reach_back: 30, latency: 0)
   timeline.play()
   timeline.advance(5)
   timeline.jump(0)
@@ -118,7 +118,7 @@ test "Record doesn't reach across Stop" {
 }
 
 test "passes that are out of reach are forgotten" {
-  var timeline = Timeline(reach_back: 25)
+  var timeline = Timeline(reach_back: 25, latency: 0)
   timeline.set_loop(Span { start: 0, end: 10 })
   timeline.play()
   timeline.advance(10_000)
@@ -147,7 +147,7 @@ test "a change of range at the range's end only cuts a pass if it leaves a frame
 }
 
 test "a late Record finds no frame that was out of range, even once the range is cleared" {
-  var timeline = Timeline(reach_back: 30)
+  var timeline = Timeline(reach_back: 30, latency: 0)
   timeline.set_punch(Span { start: 3, end: 5 })
   timeline.play()
   timeline.advance(8)
@@ -158,7 +158,7 @@ test "a late Record finds no frame that was out of range, even once the range is
 }
 
 test "a rehearsal with a range keeps only the passes that are in reach" {
-  var timeline = Timeline(reach_back: 25)
+  var timeline = Timeline(reach_back: 25, latency: 0)
   timeline.set_loop(Span { start: 0, end: 10 })
   timeline.set_punch(Span { start: 3, end: 5 })
   timeline.play()
