@@ -9,9 +9,10 @@ must only panic explicitly
 
 part proofs/slicer
 
+import ./history { Frame, all_wanted, extends, follows, has_latency, none_wanted, reaches_back }
 import ./playhead { Playhead, Position, Span }
 import ./tape { Tape }
-import ./timeline { Pass, Timeline, all_are, follows, has_latency }
+import ./timeline { Pass, Timeline }
 
 pub data Settings {
   // How many interleaved samples make a frame.
@@ -133,17 +134,8 @@ pub type Slicer {
   // Each part of the history is only changed by the calls whose claims say how.
   claim every pub method { identical(@settings, old @settings) }
 
-  claim every pub method except [push] {
-    identical(@tape.input, old @tape.input) and @timeline.song == old @timeline.song
-  }
-
-  claim every pub method except [push] {
-    @timeline.recordable == old @timeline.recordable
-      and @timeline.passages == old @timeline.passages
-      and @timeline.latencies == old @timeline.latencies
-  }
-
-  claim every pub method except [push, record] { @timeline.wanted == old @timeline.wanted }
+  claim every pub method except [push] { identical(@tape.input, old @tape.input) }
+  claim every pub method except [push, record] { @timeline.history == old @timeline.history }
 
   claim every pub method except [stop_recording, stop, finish] {
     identical(@timeline.endings, old @timeline.endings)
@@ -184,7 +176,7 @@ pub type Slicer {
 // Each wanted frame before `end` arrives before that frame of the input.
 spec fn Slicer.arrive_before(self, end: Int, input_frame: Int) -> Bool {
   every frame in 0..end {
-    if @timeline.wanted[frame] { @timeline.arrival(frame) < input_frame }
+    if @timeline.history[frame].is_wanted { @timeline.arrival(frame) < input_frame }
   }
 }
 
@@ -360,10 +352,7 @@ export fn Slicer.record(edit self) {
 
   claim terminates
   claim @timeline.is_recording
-  claim every frame in 0..@now() {
-    @timeline.wanted[frame]
-      == (old @timeline.wanted[frame] or (frame >= start and @timeline.recordable[frame]))
-  }
+  claim reaches_back(@timeline.history, old @timeline.history, start)
 
   @timeline.record()
 }
@@ -399,20 +388,18 @@ export fn Slicer.push(edit self, samples: [F32]) fails Problem {
   claim @backlog == old @backlog + @now() - before.now()
 
   // The past stays as it was, and the new frames follow the transport.
-  claim before.song == @timeline.song[..before.now()]
-    and before.wanted == @timeline.wanted[..before.now()]
-  claim before.recordable == @timeline.recordable[..before.now()]
-    and before.passages == @timeline.passages[..before.now()]
-  claim before.latencies == @timeline.latencies[..before.now()]
+  claim extends(@timeline.history, before.history)
   claim @timeline.is_judged_since(before.now())
 
   // With no range, that means that they're all wanted if the song is being recorded.
   claim if before.punch is none or not before.is_playing {
-    all_are(@timeline.wanted, before.now(), @now(), before.is_playing and before.is_recording)
+    every frame in before.now()..@now() {
+      @timeline.history[frame].is_wanted == (before.is_playing and before.is_recording)
+    }
   }
 
   claim if before.is_playing {
-    follows(@timeline.song, before.now(), before.playhead.position, @timeline.playhead)
+    follows(@timeline.history, before.now(), before.playhead.position, @timeline.playhead)
       and @timeline.playing_since == before.playing_since
   } else {
     @position() == before.playhead.position
@@ -473,8 +460,8 @@ export fn Slicer.read(edit self, edit buffer: [F32]) -> Output fails Problem {
 
   claim if succeeds and result is :keep(cut) {
     every offset in 0..cut.frames {
-      @timeline.song[cut.input_frame + offset - latency] == cut.position + offset
-        and @timeline.latencies[cut.input_frame + offset - latency] == latency
+      @timeline.history[cut.input_frame + offset - latency].position == cut.position + offset
+        and @timeline.history[cut.input_frame + offset - latency].latency == latency
     }
   }
 
@@ -499,18 +486,20 @@ export fn Slicer.read(edit self, edit buffer: [F32]) -> Output fails Problem {
   claim if succeeds and result is :keep(_) | :skip {
     @timeline.breaks_at(@timeline.removed_until)
       and every frame in done + 1..@timeline.removed_until {
-        if @timeline.wanted[frame - 1] { not @timeline.breaks_at(frame) }
+        if @timeline.history[frame - 1].is_wanted { not @timeline.breaks_at(frame) }
       }
   }
 
   // Punched: a take has no frame that was played outside the range of its time.
   claim if succeeds and result is :keep(cut) {
-    every offset in 0..cut.frames { @timeline.recordable[cut.input_frame + offset - latency] }
+    every offset in 0..cut.frames {
+      @timeline.history[cut.input_frame + offset - latency].is_recordable
+    }
   }
 
   // Whole or partial: the passage is that of the pass's last frame, whether or not that arrived.
   claim if succeeds and result is :keep(cut) {
-    match @timeline.passages[@timeline.removed_until - 1] {
+    match @timeline.history[@timeline.removed_until - 1].passage {
       none => cut.coverage is :free
       some(passage) => if cut.position <= passage.start
           and passage.end <= cut.position + cut.frames {
@@ -524,12 +513,12 @@ export fn Slicer.read(edit self, edit buffer: [F32]) -> Output fails Problem {
   // So a whole take has a frame that was played at each position of it, and a partial one doesn't.
   claim if succeeds
       and result is :keep(cut)
-      and @timeline.passages[@timeline.removed_until - 1] is some(passage) {
+      and @timeline.history[@timeline.removed_until - 1].passage is some(passage) {
     (cut.coverage is :whole) == has_every_position(@played_for(cut, latency), passage)
   } by {
     if succeeds
         and result is :keep(cut)
-        and @timeline.passages[@timeline.removed_until - 1] is some(passage) {
+        and @timeline.history[@timeline.removed_until - 1].passage is some(passage) {
       ends_decide_coverage(@played_for(cut, latency), cut.position, passage)
     }
   }
@@ -541,7 +530,7 @@ export fn Slicer.read(edit self, edit buffer: [F32]) -> Output fails Problem {
 
   claim if succeeds and result is :skip {
     every frame in done..min(@timeline.removed_until, @now() - latency) {
-      if @timeline.wanted[frame] {
+      if @timeline.history[frame].is_wanted {
         is_silence(@input(frame + latency, frame + latency + 1), @settings.silence_level)
       }
     }
@@ -560,7 +549,7 @@ export fn Slicer.read(edit self, edit buffer: [F32]) -> Output fails Problem {
   // Stopping keeps what was played: by `nothing`, every wanted frame that arrived has its verdict.
   claim if succeeds and result is :nothing and @has_run_out() {
     every frame in done..@now() {
-      if @timeline.arrival(frame) < @now() { not @timeline.wanted[frame] }
+      if @timeline.arrival(frame) < @now() { not @timeline.history[frame].is_wanted }
     }
   }
 
@@ -568,7 +557,7 @@ export fn Slicer.read(edit self, edit buffer: [F32]) -> Output fails Problem {
   claim if succeeds and result is :nothing {
     every end in done + 1..=@now() {
       if @timeline.breaks_at(end) and @timeline.arrival(end - 1) + @settings.margin < @now() {
-        all_are(@timeline.wanted, done, end, false)
+        none_wanted(@timeline.history, done, end)
       }
     }
   }
@@ -600,21 +589,23 @@ export fn Slicer.read(edit self, edit buffer: [F32]) -> Output fails Problem {
 // All that was settled had been played with this latency.
 spec fn Slicer.has_settled(self, done: Int, start: Int, end: Int, latency: Int) -> Bool {
   start < end
-    and all_are(@timeline.wanted, done, start, false)
-    and all_are(@timeline.wanted, start, end, true)
-    and has_latency(@timeline.latencies, start, @timeline.removed_until, latency)
+    and none_wanted(@timeline.history, done, start)
+    and all_wanted(@timeline.history, start, end)
+    and has_latency(@timeline.history, start, @timeline.removed_until, latency)
     and (@timeline.removed_until == end
       or (@is_finished and end + latency == @now() and end < @timeline.removed_until))
 }
 
 // Returns the song positions that were played along with a take, without its margins.
-spec fn Slicer.played_for(self, cut: Take, latency: Int) -> [Int?] {
+spec fn Slicer.played_for(self, cut: Take, latency: Int) -> [Frame] {
   first = cut.input_frame - latency
-  @timeline.song[first..first + cut.frames]
+  @timeline.history[first..first + cut.frames]
 }
 
-spec fn has_every_position(played: [Int?], passage: Span) -> Bool {
-  every position in passage.start..passage.end { played.has(position) }
+spec fn has_every_position(played: [Frame], passage: Span) -> Bool {
+  every position in passage.start..passage.end {
+    any frame in played { frame.position == position }
+  }
 }
 
 // The input has finished, or recording has ended and all of it came in at least a margin ago.
@@ -680,7 +671,15 @@ fn Slicer.end_pass(edit self, cut: Take) -> Output {
   proved require @cursor is not none
   proved require @is_finished or (@timeline.first() is some(pass) and pass.input_end() <= @now())
 
+  spec ended = @timeline.first()
   @timeline.remove_first()
+
+  // The next pass arrives after this one, so the tape still has its lead-in.
+  prove if ended is some(pass) and @timeline.first() is some(next) {
+    @timeline.arrival(pass.end - 1) < @timeline.arrival(next.start)
+      and pass.input_end() <= next.input_start()
+  }
+
   @cursor = none
   @begun = proof_only(none)
   if @has_sound { :keep(cut) } else { :skip }

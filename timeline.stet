@@ -4,7 +4,11 @@
 // module knows about audio. The latency never cuts a pass. It says where each one arrives in the
 // input, which is how `would_overlap` tells whether a lower latency has to wait.
 
-import ./playhead { Playhead, Position, Span, max_position, successor }
+import ./history {
+  Frame, all_recordable, all_wanted, extends, follows, has_latency, none_recordable, none_wanted,
+  reaches_back,
+}
+import ./playhead { Playhead, Position, Span, max_position }
 
 pub type Latency = Int where 0 <= it <= 1 << 31
 
@@ -27,29 +31,21 @@ fn Pass.since(self, start: Int) -> Pass {
 }
 
 // Each frame of the pass did play the position that the pass gives it.
-pub spec fn is_placed(pass: Pass, song: [Int?]) -> Bool {
-  pass.end <= song.size
-    and every frame in pass.start..pass.end { song[frame] == pass.position + frame - pass.start }
+pub spec fn is_placed(pass: Pass, history: [Frame]) -> Bool {
+  pass.end <= history.size and every frame in pass.start..pass.end {
+    history[frame].position == pass.position + frame - pass.start
+  }
 }
 
 // The pass has the passage of its last frame.
-spec fn has_passage(pass: Pass, passages: [Span?]) -> Bool {
-  pass.end <= passages.size and if pass.start < pass.end { pass.passage == passages[pass.end - 1] }
-}
-
-// Each frame from `start` up to `end` was played with this latency.
-pub spec fn has_latency(latencies: [Latency], start: Int, end: Int, latency: Int) -> Bool {
-  0 <= start <= end <= latencies.size and every frame in start..end { latencies[frame] == latency }
+spec fn has_passage(pass: Pass, history: [Frame]) -> Bool {
+  pass.end <= history.size
+    and if pass.start < pass.end { pass.passage == history[pass.end - 1].passage }
 }
 
 // The frame played a position of the song, and that's in the punch range if there is one.
 pub spec fn is_recordable(played: Int?, punch: Span?) -> Bool {
   played is some(position) and if punch is some(range) { range.start <= position < range.end }
-}
-
-// Each frame from `start` up to `end` is marked with `value`.
-pub spec fn all_are(marks: [Bool], start: Int, end: Int, value: Bool) -> Bool {
-  0 <= start <= end <= marks.size and every frame in start..end { marks[frame] == value }
 }
 
 // Returns where the pass before number `index` ends, which for the first is `start`.
@@ -76,23 +72,10 @@ pub type Timeline {
   // The pass that can still grow. It always ends at the present, and may be empty.
   current: Pass,
 
-  // For each frame so far, the position that it played, or none if the song was stopped.
-  pub readonly song: ProofOnly<List<Int?>> = proof_only([]),
+  // Every frame so far.
+  pub readonly history: ProofOnly<List<Frame>> = proof_only([]),
 
-  // For each frame so far, whether the song was playing, and in the punch range of that time if
-  // any.
-  pub readonly recordable: ProofOnly<List<Bool>> = proof_only([]),
-
-  // For each frame so far, the punch range of that time, or else the loop.
-  pub readonly passages: ProofOnly<List<Span?>> = proof_only([]),
-
-  // For each frame so far, the latency of that time.
-  pub readonly latencies: ProofOnly<List<Latency>> = proof_only([]),
-
-  // For each frame so far, whether the musician wants it recorded. The events' claims define this.
-  pub readonly wanted: ProofOnly<List<Bool>> = proof_only([]),
-
-  // The frames at which a recording ended. The events' claims define this too.
+  // The frames at which a recording ended. The events' claims define this.
   pub readonly endings: ProofOnly<SpecSet<Int>> = proof_only(SpecSet<Int>()),
 
   // The frame at which the song was last started, or the present if it's stopped.
@@ -104,58 +87,55 @@ pub type Timeline {
   // The frame from which `recent` and `current` hold all that's recordable.
   recent_start: ProofOnly<Size> = proof_only(0),
 }
-  claim @song.size == @current.end and @wanted.size == @current.end
-  claim @recordable.size == @current.end and @passages.size == @current.end
+  claim @history.size == @current.end
   claim -max_position <= @playhead.position <= max_position + @current.end
-  claim every pass in @recorded { is_placed(pass, @song) }
-  claim every pass in @recent { is_placed(pass, @song) }
-  claim is_placed(@current, @song)
-  claim every pass in @recorded { has_passage(pass, @passages) }
-  claim every pass in @recent { has_passage(pass, @passages) }
-  claim has_passage(@current, @passages)
+  claim every pass in @recorded { is_placed(pass, @history) }
+  claim every pass in @recent { is_placed(pass, @history) }
+  claim is_placed(@current, @history)
+  claim every pass in @recorded { has_passage(pass, @history) }
+  claim every pass in @recent { has_passage(pass, @history) }
+  claim has_passage(@current, @history)
 
   // A pass has the latency of each of its frames, and that hasn't changed since Play.
-  claim @latencies.size == @current.end
-  claim every pass in @recorded { has_latency(@latencies, pass.start, pass.end, pass.latency) }
+  claim every pass in @recorded { has_latency(@history, pass.start, pass.end, pass.latency) }
   claim every pass in @recent { pass.latency == @current.latency }
-  claim has_latency(@latencies, @playing_since, @current.end, @current.latency)
+  claim has_latency(@history, @playing_since, @current.end, @current.latency)
 
   // Nothing that was played outside the range is ever wanted.
   claim every frame in 0..@current.end {
-    if @wanted[frame] { @recordable[frame] }
+    if @history[frame].is_wanted { @history[frame].is_recordable }
   }
 
   // The recorded passes are in order, and hold exactly the wanted frames that are left.
   claim every index, pass in @recorded {
     pass.start < pass.end <= @recent_start
-      and all_are(@wanted, end_before(@recorded.items(), index, @removed_until), pass.start, false)
-      and all_are(@wanted, pass.start, pass.end, true)
+      and none_wanted(@history, end_before(@recorded.items(), index, @removed_until), pass.start)
+      and all_wanted(@history, pass.start, pass.end)
   }
 
-  claim all_are(
-    @wanted,
+  claim none_wanted(
+    @history,
     end_before(@recorded.items(), @recorded.size, @removed_until),
     @recent_start,
-    false,
   )
 
-  claim all_are(@wanted, @recent_start, @current.end, @is_recording)
+  claim @recent_start <= @current.end
+    and every frame in @recent_start..@current.end { @history[frame].is_wanted == @is_recording }
 
   // The recent passes lead up to the current one, and only leave out what was out of range.
   claim every index, pass in @recent {
     @recent_start <= pass.start < pass.end <= @current.start
-      and all_are(@recordable, end_before(@recent.items(), index, @recent_start), pass.start, false)
-      and all_are(@recordable, pass.start, pass.end, true)
+      and none_recordable(@history, end_before(@recent.items(), index, @recent_start), pass.start)
+      and all_recordable(@history, pass.start, pass.end)
   }
 
-  claim all_are(
-    @recordable,
+  claim none_recordable(
+    @history,
     end_before(@recent.items(), @recent.size, @recent_start),
     @current.start,
-    false,
   )
 
-  claim all_are(@recordable, @current.start, @current.end, true)
+  claim all_recordable(@history, @current.start, @current.end)
   claim if @is_recording { @recent.is_empty() and @recent_start == @current.start }
 
   // A pass runs as far as the next break, and no further.
@@ -174,21 +154,21 @@ pub type Timeline {
   claim if not @is_playing { @playing_since == @current.end }
 
   claim every frame in max(@playing_since, @current.end - @reach_back)..@recent_start {
-    @wanted[frame] == @recordable[frame]
+    @history[frame].is_wanted == @history[frame].is_recordable
   }
 
 // No pass runs on into this frame, since a recording ended there, or the song went somewhere else
 // or was out of range.
 pub spec fn Timeline.breaks_at(self, frame: Int) -> Bool {
   @endings.has(frame)
-    or (0 < frame < @song.size
-      and @song[frame - 1] is some(position)
-      and @song[frame] is some(next)
-      and (next != position + 1 or not @recordable[frame]))
+    or (0 < frame < @history.size
+      and @history[frame - 1].position is some(position)
+      and @history[frame].position is some(next)
+      and (next != position + 1 or not @history[frame].is_recordable))
 }
 
 // Returns the input frame that has what was played along with this frame.
-pub spec fn Timeline.arrival(self, frame: Int) -> Int { frame + @latencies[frame] }
+pub spec fn Timeline.arrival(self, frame: Int) -> Int { frame + @history[frame].latency }
 
 pub fn Timeline.new(reach_back: Size, latency: Latency) -> Timeline {
   claim result.now() == 0 and result.reach_back == reach_back
@@ -207,7 +187,7 @@ pub fn Timeline.play(edit self) { @is_playing = true }
 
 pub fn Timeline.stop(edit self) {
   claim not @is_playing and not @is_recording and @playhead == old @playhead
-  claim @wanted == old @wanted and @song == old @song
+  claim @history == old @history
 
   @stop_recording()
   @is_playing = false
@@ -233,21 +213,20 @@ pub fn Timeline.set_latency(edit self, latency: Latency) {
 }
 
 pub fn Timeline.record(edit self) {
-  claim @is_recording and @song == old @song
+  claim @is_recording
 
   // It adds the last `reach_back` frames, apart from any before Play or out of range.
   spec start = old max(@playing_since, @now() - @reach_back)
 
-  claim every frame in 0..@now() {
-    @wanted[frame] == (old @wanted[frame] or (frame >= start and @recordable[frame]))
-  }
+  claim reaches_back(@history, old @history, start)
 
   if @is_recording { return }
 
   @forget_out_of_reach()
   move_all(edit @recent, edit @recorded)
   @is_recording = true
-  @wanted = proof_only(@wanted[..@recent_start] + @recordable[@recent_start..])
+  @history =
+    proof_only(@history[..@recent_start] + @history[@recent_start..].map(frame => frame.reached()))
   @recent_start = proof_only(@current.start)
 }
 
@@ -262,10 +241,8 @@ fn move_all(edit source: Deque<Pass>, edit target: Deque<Pass>) {
   }
 }
 
-spec fn repeated<T: Exact>(mark: T, count: Int) -> [T] { range_list(0, count).map(_ => mark) }
-
 pub fn Timeline.stop_recording(edit self) {
-  claim not @is_recording and @wanted == old @wanted and @song == old @song
+  claim not @is_recording and @history == old @history
 
   if not @is_recording { return }
 
@@ -278,31 +255,30 @@ pub fn Timeline.stop_recording(edit self) {
 
 pub fn Timeline.advance(edit self, frames: Size) {
   require @now() + frames <= 1 << 56
-  claim @now() == old @now() + frames and old @song == @song[..old @now()]
-  claim @is_playing == old @is_playing and @playhead.region == old @playhead.region
-
-  claim old @wanted == @wanted[..old @now()] and @is_recording == old @is_recording
-  claim old @recordable == @recordable[..old @now()] and old @passages == @passages[..old @now()]
-  claim old @latencies == @latencies[..old @now()] and @latency() == old @latency()
-  claim @punch == old @punch and @is_judged_since(old @now())
-
+  claim @now() == old @now() + frames and @carries_on_from(old self)
   claim (old self).leads_to(self)
 
   // The song goes on from the playhead, one position for each frame, and around the loop.
   claim if @is_playing {
-    follows(@song, old @now(), old @playhead.position, @playhead)
+    follows(@history, old @now(), old @playhead.position, @playhead)
+      and @playing_since == old @playing_since
   } else {
-    @playhead == old @playhead and every frame in old @now()..@now() { @song[frame] is none }
+    @playhead == old @playhead
+      and every frame in old @now()..@now() { @history[frame].position is none }
   }
 
   end = @now() + frames
   if not @is_playing {
+    spec stopped = Frame {
+      position: none,
+      is_recordable: false,
+      passage: @punch else @playhead.region,
+      latency: @latency(),
+      is_wanted: false,
+    }
+
     @current = Pass { start: end, end, position: @playhead.position, latency: @latency() }
-    @song = proof_only(@song + range_list(0, frames).map(_ => none))
-    @recordable = proof_only(@recordable + repeated(false, frames))
-    @passages = proof_only(@passages + repeated(@punch else @playhead.region, frames))
-    @latencies = proof_only(@latencies + repeated(@current.latency, frames))
-    @wanted = proof_only(@wanted + repeated(false, frames))
+    @history = proof_only(@history + range_list(0, frames).map(_ => stopped))
     @recent_start = proof_only(end)
     @playing_since = proof_only(end)
     return
@@ -310,14 +286,8 @@ pub fn Timeline.advance(edit self, frames: Size) {
 
   while @now() < end {
     // The claims above hold for the frames that have been played so far.
-    invariant old @now() <= @now() <= end and old @song == @song[..old @now()]
-    invariant @is_playing and @playhead.region == old @playhead.region
-    invariant follows(@song, old @now(), old @playhead.position, @playhead)
-    invariant old @wanted == @wanted[..old @now()] and @is_recording == old @is_recording
-    invariant old @recordable == @recordable[..old @now()]
-    invariant old @passages == @passages[..old @now()]
-    invariant old @latencies == @latencies[..old @now()] and @latency() == old @latency()
-    invariant @punch == old @punch and @is_judged_since(old @now())
+    invariant @now() <= end and @carries_on_from(old self)
+    invariant follows(@history, old @now(), old @playhead.position, @playhead)
     invariant (old self).leads_to(self)
     decreases end - @now()
 
@@ -327,14 +297,26 @@ pub fn Timeline.advance(edit self, frames: Size) {
   if not @is_recording { @forget_out_of_reach() }
 }
 
+// Nothing but time has passed since `before`: the past and the controls are as they were, and the
+// new frames were judged by those controls.
+pub spec fn Timeline.carries_on_from(self, before: Timeline) -> Bool {
+  extends(@history, before.history)
+    and @is_playing == before.is_playing
+    and @is_recording == before.is_recording
+    and @playhead.region == before.playhead.region
+    and @punch == before.punch
+    and @latency() == before.latency()
+    and @is_judged_since(before.now())
+}
+
 // Each frame from `start` on was judged by the present range, loop and latency, and is wanted if
 // it's recordable and Record is on.
 pub spec fn Timeline.is_judged_since(self, start: Int) -> Bool {
   0 <= start and every frame in start..@now() {
-    @recordable[frame] == is_recordable(@song[frame], @punch)
-      and @passages[frame] == (@punch else @playhead.region)
-      and @latencies[frame] == @latency()
-      and @wanted[frame] == (@is_recording and @recordable[frame])
+    @history[frame].is_recordable == is_recordable(@history[frame].position, @punch)
+      and @history[frame].passage == (@punch else @playhead.region)
+      and @history[frame].latency == @latency()
+      and @history[frame].is_wanted == (@is_recording and @history[frame].is_recordable)
   }
 }
 
@@ -354,24 +336,12 @@ pub spec fn Timeline.leads_to(self, later: Timeline) -> Bool {
     }
 }
 
-// From frame `start` on, the song began at `position` and went in order to where the playhead is.
-pub spec fn follows(song: [Int?], start: Size, position: Int, playhead: Playhead) -> Bool {
-  position_at(song, start, playhead) == position and every frame in start..song.size {
-    song[frame] is some(played)
-      and position_at(song, frame + 1, playhead) == successor(played, playhead.region)
-  }
-}
-
-spec fn position_at(song: [Int?], frame: Int, playhead: Playhead) -> Int? {
-  if 0 <= frame < song.size { song[frame] } else { playhead.position }
-}
-
 // Plays up to `frames` frames, as far as the end of the loop or an edge of the punch range.
 fn Timeline.play_in_order(edit self, frames: Size) {
   require frames > 0, @now() + frames <= 1 << 56
   proved require @is_playing
-  claim old @now() < @now() <= old @now() + frames and old @song == @song[..old @now()]
-  claim follows(@song, old @now(), old @playhead.position, @playhead)
+  claim old @now() < @now() <= old @now() + frames and extends(@history, old @history)
+  claim follows(@history, old @now(), old @playhead.position, @playhead)
   claim @is_judged_since(old @now()) and @latency() == old @latency()
 
   first = @playhead.position
@@ -396,11 +366,15 @@ fn Timeline.play_in_order(edit self, frames: Size) {
   @current.end += played
   @current.passage = @punch else @playhead.region
   if not is_in_range { @current = @current.since(@current.end) }
-  @song = proof_only(@song + range_list(first, first + played).map(position => some(position)))
-  @recordable = proof_only(@recordable + repeated(is_in_range, played))
-  @passages = proof_only(@passages + repeated(@current.passage, played))
-  @latencies = proof_only(@latencies + repeated(@current.latency, played))
-  @wanted = proof_only(@wanted + repeated(@is_recording and is_in_range, played))
+  spec added = range_list(first, first + played).map(position => Frame {
+    position,
+    is_recordable: is_in_range,
+    passage: @current.passage,
+    latency: @current.latency,
+    is_wanted: @is_recording and is_in_range,
+  })
+
+  @history = proof_only(@history + added)
   @recent_start = proof_only(if @is_recording { @current.start } else { @recent_start })
 }
 
@@ -421,16 +395,16 @@ fn Timeline.forget_out_of_reach(edit self) {
 
 // Returns the oldest recorded pass that hasn't been removed, even if it's still growing.
 pub fn Timeline.first(self) -> Pass? {
-  claim if result is some(pass) { is_placed(pass, @song) and has_passage(pass, @passages) }
-  claim if result is some(pass) { has_latency(@latencies, pass.start, pass.end, pass.latency) }
+  claim if result is some(pass) { is_placed(pass, @history) and has_passage(pass, @history) }
+  claim if result is some(pass) { has_latency(@history, pass.start, pass.end, pass.latency) }
 
   // It starts at the first wanted frame that's left, and has no other kind.
   claim if result is some(pass) {
     pass.start < pass.end
-      and all_are(@wanted, @removed_until, pass.start, false)
-      and all_are(@wanted, pass.start, pass.end, true)
+      and none_wanted(@history, @removed_until, pass.start)
+      and all_wanted(@history, pass.start, pass.end)
   } else {
-    all_are(@wanted, @removed_until, @now(), false)
+    none_wanted(@history, @removed_until, @now())
   }
 
   // It has no break inside it, and it's over exactly when there's one at its end.

@@ -30,14 +30,16 @@ proof fn silence_splits(samples: [F32], start: Int, middle: Int, end: Int, level
 
 // Positions that run on from `first` include all of a passage exactly if they include both its
 // ends.
-proof fn ends_decide_coverage(played: [Int?], first: Int, passage: Span) {
-  require every offset in 0..played.size { played[offset] == first + offset }
+proof fn ends_decide_coverage(played: [Frame], first: Int, passage: Span) {
+  require every offset in 0..played.size { played[offset].position == first + offset }
   claim has_every_position(played, passage)
     == (first <= passage.start and passage.end <= first + played.size)
 
   if first <= passage.start and passage.end <= first + played.size {
-    prove every position in passage.start..passage.end { played.has(position) } by {
-      prove played[position - first] == position
+    prove every position in passage.start..passage.end {
+      any frame in played { frame.position == position }
+    } by {
+      prove played[position - first].position == position
     }
   }
 }
