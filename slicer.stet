@@ -7,7 +7,7 @@
 // A panic would end the recorder, and the take with it.
 must only panic explicitly
 
-part proofs/slicer
+part read_rules, proofs/slicer
 
 import ./history { Frame, all_wanted, extends, follows, has_latency, none_wanted, reaches_back }
 import ./playhead { Playhead, Position, Span }
@@ -391,12 +391,8 @@ export fn Slicer.push(edit self, samples: [F32]) fails Problem {
   claim extends(@timeline.history, before.history)
   claim @timeline.is_judged_since(before.now())
 
-  // With no range, that means that they're all wanted if the song is being recorded.
-  claim if before.punch is none or not before.is_playing {
-    every frame in before.now()..@now() {
-      @timeline.history[frame].is_wanted == (before.is_playing and before.is_recording)
-    }
-  }
+  // Nothing is wanted while the song is stopped, even if Record is waiting for Play.
+  claim if not before.is_playing { none_wanted(@timeline.history, before.now(), @now()) }
 
   claim if before.is_playing {
     follows(@timeline.history, before.now(), before.playhead.position, @timeline.playhead)
@@ -421,155 +417,36 @@ export fn Slicer.push(edit self, samples: [F32]) fails Problem {
 // Returns the next thing for the recorder to do. Audio is put at the start of `buffer`, which has
 // to have room for at least one frame.
 export fn Slicer.read(edit self, edit buffer: [F32]) -> Output fails Problem {
+  // read_rules.stet spells out each of the rules that these name.
   claim fails == (buffer.size < @settings.channels)
   claim if fails { identical(self, old self) }
+  claim if succeeds { @is_in_turn(result, old self) }
+  claim if succeeds { @has_filed(result, buffer, old self) }
+  claim if succeeds { @loses_and_shares_nothing(result, old self) }
+  claim if succeeds and result is not :nothing { @has_progressed(old self) }
 
-  // One pass is open at a time, from `begin` to its verdict, and a take is the one that began.
-  claim if succeeds {
-    match result {
-      :begin(start) => old @begun is none and @begun == start
-      :audio(_) => old @begun is not none and @begun == old @begun
-      :keep(cut) =>
-        old @begun == Start { position: cut.position, lead_in: cut.lead_in } and @begun is none
-      :skip => old @begun is not none and @begun is none
-      :nothing => @begun == old @begun and not (@is_finished and @begun is not none)
-    }
-  }
+  claim if succeeds and result is :keep(_) | :skip { @has_settled_one_pass(old self) }
+  claim if succeeds and result is :skip { @has_settled_only_silence(old self) }
 
-  // The recorder's file is what it's been given since `begin`.
-  claim if succeeds {
-    match result {
-      :begin(_) => @file.is_empty()
-      :audio(frames) =>
-        frames > 0 and identical(@file, old @file + buffer[..frames * @settings.channels])
-      :nothing | :keep(_) | :skip => identical(@file, old @file)
-    }
-  }
+  claim if succeeds and result is :keep(cut) { @is_unaltered(cut) }
+  claim if succeeds and result is :keep(cut) { @has_margins(cut) }
+  claim if succeeds and result is :keep(cut) { @is_audible(cut) }
+  claim if succeeds and result is :keep(cut) { @is_in_place(cut) }
+  claim if succeeds and result is :keep(cut) { @is_in_range(cut) }
+  claim if succeeds and result is :keep(cut) { @has_right_coverage(cut) }
 
-  // Unaltered: a take's file is the input, sample for sample.
-  claim if succeeds and result is :keep(cut) {
-    identical(
-      @file,
-      @input(cut.input_frame - cut.lead_in, cut.input_frame + cut.frames + cut.lead_out),
-    )
-  }
-
-  // In place: each frame of a take is at the position that was played `latency` frames earlier, and
-  // that's the latency that was set when it was played.
-  spec latency = (old @timeline).first()?.latency else 0
-
-  claim if succeeds and result is :keep(cut) {
-    every offset in 0..cut.frames {
-      @timeline.history[cut.input_frame + offset - latency].position == cut.position + offset
-        and @timeline.history[cut.input_frame + offset - latency].latency == latency
-    }
-  }
-
-  // Nothing lost or shared: a verdict covers the next wanted frames, and only a verdict moves on.
-  spec done = old @timeline.removed_until
-
-  claim if succeeds {
-    match result {
-      :keep(cut) => @has_settled(
-        done,
-        cut.input_frame - latency,
-        cut.input_frame + cut.frames - latency,
-        latency,
-      )
-      :skip => (old @timeline).first() is some(pass)
-        and @has_settled(done, pass.start, min(pass.end, @now() - latency), latency)
-      :nothing | :begin(_) | :audio(_) => @timeline.removed_until == done
-    }
-  }
-
-  // One pass, one verdict: it covers the wanted frames up to the next break, and none beyond it.
-  claim if succeeds and result is :keep(_) | :skip {
-    @timeline.breaks_at(@timeline.removed_until)
-      and every frame in done + 1..@timeline.removed_until {
-        if @timeline.history[frame - 1].is_wanted { not @timeline.breaks_at(frame) }
-      }
-  }
-
-  // Punched: a take has no frame that was played outside the range of its time.
-  claim if succeeds and result is :keep(cut) {
-    every offset in 0..cut.frames {
-      @timeline.history[cut.input_frame + offset - latency].is_recordable
-    }
-  }
-
-  // Whole or partial: the passage is that of the pass's last frame, whether or not that arrived.
-  claim if succeeds and result is :keep(cut) {
-    match @timeline.history[@timeline.removed_until - 1].passage {
-      none => cut.coverage is :free
-      some(passage) => if cut.position <= passage.start
-          and passage.end <= cut.position + cut.frames {
-        cut.coverage is :whole
-      } else {
-        cut.coverage is :partial
-      }
-    }
-  }
-
-  // So a whole take has a frame that was played at each position of it, and a partial one doesn't.
-  claim if succeeds
-      and result is :keep(cut)
-      and @timeline.history[@timeline.removed_until - 1].passage is some(passage) {
-    (cut.coverage is :whole) == has_every_position(@played_for(cut, latency), passage)
+  // So a whole take has a frame for each position of its passage, and a partial one doesn't.
+  claim if succeeds and result is :keep(cut) and @last_settled().passage is some(passage) {
+    (cut.coverage is :whole) == has_every_position(@played_for(cut), passage)
   } by {
-    if succeeds
-        and result is :keep(cut)
-        and @timeline.history[@timeline.removed_until - 1].passage is some(passage) {
-      ends_decide_coverage(@played_for(cut, latency), cut.position, passage)
+    if succeeds and result is :keep(cut) and @last_settled().passage is some(passage) {
+      ends_decide_coverage(@played_for(cut), cut.position, passage)
     }
   }
 
-  // A pass is skipped exactly when it's silent outside its margins.
-  claim if succeeds and result is :keep(cut) {
-    not is_silence(@input(cut.input_frame, cut.input_frame + cut.frames), @settings.silence_level)
-  }
-
-  claim if succeeds and result is :skip {
-    every frame in done..min(@timeline.removed_until, @now() - latency) {
-      if @timeline.history[frame].is_wanted {
-        is_silence(@input(frame + latency, frame + latency + 1), @settings.silence_level)
-      }
-    }
-  }
-
-  // A margin is whole, unless the input began or finished there.
-  claim if succeeds and result is :keep(cut) {
-    cut.lead_in == min(@settings.margin, cut.input_frame)
-      and if @is_finished {
-        cut.lead_out == min(@settings.margin, @now() - cut.input_frame - cut.frames)
-      } else {
-        cut.lead_out == @settings.margin
-      }
-  }
-
-  // Stopping keeps what was played: by `nothing`, every wanted frame that arrived has its verdict.
-  claim if succeeds and result is :nothing and @has_run_out() {
-    every frame in done..@now() {
-      if @timeline.arrival(frame) < @now() { not @timeline.history[frame].is_wanted }
-    }
-  }
-
-  // On time: by `nothing`, so has every pass whose lead-out is in, even if recording goes on.
-  claim if succeeds and result is :nothing {
-    every end in done + 1..=@now() {
-      if @timeline.breaks_at(end) and @timeline.arrival(end - 1) + @settings.margin < @now() {
-        none_wanted(@timeline.history, done, end)
-      }
-    }
-  }
-
+  claim if succeeds and result is :nothing and @has_run_out() { @has_settled_all_that_arrived() }
+  claim if succeeds and result is :nothing { @is_on_time() }
   claim if succeeds and result is :nothing { @backlog == 0 }
-
-  // Anything else is progress, so a drain ends.
-  claim if succeeds and result is not :nothing {
-    @frames_unsettled() < (old self).frames_unsettled()
-      or (@frames_unsettled() == (old self).frames_unsettled()
-        and @reads_left_in_pass() < (old self).reads_left_in_pass())
-  }
 
   if buffer.size < @settings.channels { fail :no_room }
 
@@ -582,44 +459,6 @@ export fn Slicer.read(edit self, edit buffer: [F32]) -> Output fails Problem {
 
   has_all_arrived = @is_finished or pass.input_end() + @settings.margin <= @now()
   if @timeline.is_first_over() and has_all_arrived { @end_pass(cut) } else { @catch_up() }
-}
-
-// The frames from `start` up to `end` were the first wanted ones since `done`, and what's left to
-// hand out begins after them. It only begins later if the input finished before the rest arrived.
-// All that was settled had been played with this latency.
-spec fn Slicer.has_settled(self, done: Int, start: Int, end: Int, latency: Int) -> Bool {
-  start < end
-    and none_wanted(@timeline.history, done, start)
-    and all_wanted(@timeline.history, start, end)
-    and has_latency(@timeline.history, start, @timeline.removed_until, latency)
-    and (@timeline.removed_until == end
-      or (@is_finished and end + latency == @now() and end < @timeline.removed_until))
-}
-
-// Returns the song positions that were played along with a take, without its margins.
-spec fn Slicer.played_for(self, cut: Take, latency: Int) -> [Frame] {
-  first = cut.input_frame - latency
-  @timeline.history[first..first + cut.frames]
-}
-
-spec fn has_every_position(played: [Frame], passage: Span) -> Bool {
-  every position in passage.start..passage.end {
-    any frame in played { frame.position == position }
-  }
-}
-
-// The input has finished, or recording has ended and all of it came in at least a margin ago.
-spec fn Slicer.has_run_out(self) -> Bool {
-  is_rolling = @timeline.is_playing and @timeline.is_recording
-  @is_finished or (not is_rolling and @arrive_before(@now(), @now() - @settings.margin))
-}
-
-// Returns how many frames have gone by since the last pass that got its verdict.
-pub spec fn Slicer.frames_unsettled(self) -> Int { @now() - @timeline.removed_until }
-
-// Returns a limit on the outputs that can come before the next verdict, if nothing more is pushed.
-pub spec fn Slicer.reads_left_in_pass(self) -> Int {
-  if @cursor is some(cursor) { @now() - cursor } else { @now() + 1 }
 }
 
 fn Slicer.catch_up(edit self) -> Output {
