@@ -6,24 +6,18 @@
 #include <unistd.h>
 
 #include <csignal>
-#include <cstdlib>
 #include <cstring>
 #include <fstream>
 #include <map>
 #include <sstream>
 
 #include "take_folder.hpp"
-
-#define EXPECT(condition) ((condition) ? void() : failed(#condition, __FILE__, __LINE__))
+#include "testing.hpp"
 
 namespace fs = std::filesystem;
 
+// This isn't taken from wav.hpp, so that a mistake there shows.
 constexpr size_t header_size = 44;
-
-inline void failed(const char *condition, const char *file, int line) {
-  std::fprintf(stderr, "%s:%d: failed: %s\n", file, line, condition);
-  std::exit(1);
-}
 
 // Returns what the call threw, or "". While it runs, no file can grow beyond `room` bytes.
 std::string error_of(auto call, rlim_t room = RLIM_INFINITY) {

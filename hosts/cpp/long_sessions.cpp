@@ -58,7 +58,9 @@ struct Session : takes::Sink {
   // Record is pressed as late as it can be, which is ten seconds after Play.
   void run(const char *name, int64_t seconds) {
     auto started = std::chrono::steady_clock::now();
-    takes::Slicer slicer({channels, latency, margin, 10 * rate, 0.001f, block_frames});
+    takes::Slicer slicer({.channels = channels, .latency = latency, .margin = margin,
+                          .reach_back = 10 * rate, .silence_level = 0.001f,
+                          .max_backlog = block_frames});
     int64_t pushed = 0;
     auto push_until = [&](int64_t end) {
       while (pushed < end) {
@@ -108,7 +110,8 @@ struct Rewired : takes::Sink {
   void skip() override {}
 
   void run() {
-    takes::Slicer slicer({1, latency, 0, 0, 0.001f, block});
+    takes::Slicer slicer({.channels = 1, .latency = latency, .margin = 0, .reach_back = 0,
+                          .silence_level = 0.001f, .max_backlog = block});
     auto push = [&](int64_t blocks, float sample) {
       const std::vector<float> input(block, sample);
       for (int64_t n = 0; n < blocks; n++) slicer.push(input), slicer.drain(*this);

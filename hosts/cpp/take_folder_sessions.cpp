@@ -189,7 +189,7 @@ class Session : takes::Sink {
   }
 
   void observe(auto call) {
-    if (one_in(20)) takes::Slicer({1, 0, 0, 0, 0.0f, 1}).drain(*this);  // A sink may drain another.
+    if (one_in(20)) takes::Slicer(settings()).drain(*this);  // A sink may drain another.
     report_.str("");
     room_ = one_in(8) ? draw(2 * header_size) : RLIM_INFINITY;
     error_ = error_of(call, room_);

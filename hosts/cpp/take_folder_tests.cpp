@@ -1,35 +1,28 @@
 // Tests the demo's sink when things go wrong around it. It works in the folder that it's given.
 #include <algorithm>
-#include <numeric>
 #include <thread>
 
 #include "folder_testing.hpp"
 
 namespace {
 
-// Returns false if the drain threw. While it runs, no file can grow beyond `room` bytes.
-bool try_drain(takes::Slicer &slicer, takes::Sink &sink, rlim_t room = RLIM_INFINITY) {
+// Says whether a drain succeeds while no file can grow beyond `room` bytes.
+bool drain_fits(takes::Slicer &slicer, takes::Sink &sink, rlim_t room) {
   return error_of([&] { slicer.drain(sink); }, room).empty();
-}
-
-std::vector<float> counting(size_t count) {
-  std::vector<float> samples(count);
-  std::iota(samples.begin(), samples.end(), 1.0f);
-  return samples;
 }
 
 void a_full_disk_leaves_a_take_that_plays(const std::filesystem::path &folder) {
   std::filesystem::remove_all(folder);
   std::ostringstream report;
   TakeFolder disk(folder, 48000, report);
-  takes::Slicer slicer({1, 0, 0, 0, 0.0f, 4096});
-  const std::vector<float> input = counting(4096);
+  takes::Slicer slicer(settings({.max_backlog = 4096}));
+  const std::vector<float> input = counting(1, 4096);
   const rlim_t room = header_size + 5000;
   slicer.record();
   slicer.play();
   slicer.push(input);
   slicer.finish();
-  EXPECT(!try_drain(slicer, disk, room));
+  EXPECT(!drain_fits(slicer, disk, room));
 
   // The wrapper hands out 1,024 frames at a time, and there was room for the first lot.
   EXPECT(playable(contents(folder / "take-1.wav")) == bytes_of(std::span(input).first(1024)));
@@ -47,8 +40,8 @@ Results record_with(rlim_t room, const std::filesystem::path &folder) {
   std::filesystem::remove_all(folder);
   std::ostringstream report;
   TakeFolder disk(folder, 48000, report);
-  takes::Slicer slicer({1, 0, 0, 0, 0.0f, 5});
-  std::vector<float> input = counting(30);
+  takes::Slicer slicer(settings({.max_backlog = 5}));
+  std::vector<float> input = counting(1, 30);
   std::fill_n(input.begin() + 5, 10, 0.0f);
   slicer.play();
 
@@ -56,7 +49,7 @@ Results record_with(rlim_t room, const std::filesystem::path &folder) {
   for (size_t end : {5, 15, 30}) {
     const auto path = folder / (start == 0 ? "take-1.wav" : "take-2.wav");
     auto drain = [&](size_t saved_until) {
-      if (try_drain(slicer, disk, room) || try_drain(slicer, disk, room)) return;
+      if (drain_fits(slicer, disk, room) || drain_fits(slicer, disk, room)) return;
 
       // If the recorder gave up now, the take would have all that earlier drains gave it.
       const auto saved = std::span(input).subspan(start, saved_until - start);
@@ -155,8 +148,8 @@ void a_verdict_on_another_sinks_pass_is_refused(const fs::path &top) {
     recorder.slicer.finish();
 
     const Files before = files_in(top);
-    EXPECT(!try_drain(recorder.slicer, second.sink));
-    EXPECT(!try_drain(recorder.slicer, second.sink));
+    EXPECT(drain_throws<std::system_error>(recorder.slicer, second.sink));
+    EXPECT(drain_throws<std::system_error>(recorder.slicer, second.sink));
     EXPECT(files_in(top) == before && first.report.str() == "" && second.report.str() == "");
 
     recorder.slicer.drain(first.sink);
@@ -347,7 +340,7 @@ void a_take_is_saved_in_a_copy_only_if_that_has_every_byte(const fs::path &top) 
     recorder.slicer.finish();
     replace_with_a_copy("a/take-1.wav");
     if (is_altered) std::fstream("a/take-1.wav").seekp(-1, std::ios::end).put(0);
-    EXPECT(try_drain(recorder.slicer, a.sink) == !is_altered);
+    EXPECT(drain_throws<std::system_error>(recorder.slicer, a.sink) == is_altered);
     const std::string line = "take-1.wav: 47700 frames at 0, with margins of 100 and 0\n";
     EXPECT(a.report.str() == (is_altered ? "not saved as " + line : line));
   }
@@ -411,7 +404,8 @@ void a_take_isnt_saved_in_an_emptied_file_or_a_pipe(const fs::path &top) {
     recorder.slicer.finish();
     fs::resize_file("a/take-1.wav", 0);
     if (is_pipe) EXPECT(fs::remove("a/take-1.wav") && mkfifo("a/take-1.wav", 0600) == 0);
-    EXPECT(!try_drain(recorder.slicer, a.sink) && a.report.str().starts_with("not saved as "));
+    EXPECT(drain_throws<std::system_error>(recorder.slicer, a.sink));
+    EXPECT(a.report.str().starts_with("not saved as "));
   }
 }
 
@@ -446,7 +440,7 @@ void a_backup_folder_reports_a_take_that_the_other_lost(const fs::path &top) {
     slicer.drain(both);
     fs::remove(is_lost_in_a ? "a/take-1.wav" : "b/take-1.wav");
     slicer.finish();
-    EXPECT(!try_drain(slicer, both));
+    EXPECT(drain_throws<std::system_error>(slicer, both));
 
     slicer.drain(both);
     const std::string line = "take-1.wav: 660 frames at 0, with margins of 100 and 0\n";
@@ -492,7 +486,7 @@ void a_pass_waits_for_a_deleted_folder_to_come_back(const fs::path &top) {
   fs::remove("a");
   Recorder recorder;
   EXPECT(error_of([&] { recorder.record(a, 480, sound); }) != "");
-  EXPECT(!try_drain(recorder.slicer, a.sink));
+  EXPECT(drain_throws<std::system_error>(recorder.slicer, a.sink));
   EXPECT(!fs::exists("a"));
 
   fs::create_directory("a");

@@ -2,24 +2,16 @@
 #include <algorithm>
 #include <bit>
 #include <cstdio>
-#include <cstdlib>
 #include <cstring>
 #include <deque>
 #include <functional>
-#include <numeric>
+#include <map>
 #include <set>
 #include <string>
 
-#include "take_slicer.hpp"
-
-#define EXPECT(condition) ((condition) ? void() : failed(#condition, __LINE__))
+#include "testing.hpp"
 
 namespace {
-
-void failed(const char *condition, int line) {
-  std::fprintf(stderr, "tests.cpp:%d: failed: %s\n", line, condition);
-  std::exit(1);
-}
 
 struct Memory : takes::Sink {
   struct Saved {
@@ -39,19 +31,36 @@ struct Memory : takes::Sink {
   void skip() override { skipped++; }
 };
 
-takes::Settings settings(int64_t channels, int64_t latency, int64_t margin) {
-  takes::Settings settings{};
-  settings.channels = channels;
-  settings.latency = latency;
-  settings.margin = margin;
-  settings.max_backlog = 64;
-  return settings;
-}
+struct DiskFull {};
 
-std::vector<float> counting(int first, int last) {
-  std::vector<float> samples(last - first + 1);
-  std::iota(samples.begin(), samples.end(), float(first));
-  return samples;
+// A sink that misbehaves at the calls with the given numbers, counting from 0.
+struct Scripted : Memory {
+  std::set<int> failing;                       // These throw DiskFull, and do nothing else.
+  std::map<int, std::function<void()>> after;  // These do their job, and then something more.
+  int calls = 0;
+  std::string log;  // The first letter of each call that did its job.
+
+  void run(char letter, auto job) {
+    const int number = calls++;
+    if (failing.contains(number)) throw DiskFull();
+    log += letter;
+    job();
+    if (after.contains(number)) after[number]();
+  }
+
+  void begin(const takes::Start &start) override { run('b', [&] { Memory::begin(start); }); }
+  void audio(std::span<const float> samples) override { run('a', [&] { Memory::audio(samples); }); }
+  void keep(const takes::Take &take) override { run('k', [&] { Memory::keep(take); }); }
+  void skip() override { run('s', [&] { Memory::skip(); }); }
+};
+
+bool is_refused(slicer_Problem problem, auto call) {
+  try {
+    call();
+  } catch (const takes::Refused &refused) {
+    return refused.problem == problem;
+  }
+  return false;
 }
 
 using Places = std::vector<std::pair<int64_t, int64_t>>;
@@ -60,7 +69,9 @@ using Places = std::vector<std::pair<int64_t, int64_t>>;
 // every sample of a take says where it belongs.
 struct Loopback {
   Loopback(int64_t latency, int64_t margin)
-      : margin(margin), slicer(settings(1, latency, margin)), cable(latency, 0.0f) {}
+      : margin(margin),
+        slicer(settings({.latency = latency, .margin = margin})),
+        cable(latency, 0.0f) {}
 
   void run(int frames) {
     for (int i = 0; i < frames; i++) {
@@ -113,7 +124,7 @@ void a_loopback_lands_on_its_own_position() {
 // Records round a loop from 100 to 110, with the event 14 frames in. It pushes 17 more frames, checks
 // where the playhead is, and returns each take's position and length.
 Places takes_around(void (takes::Slicer::*event)(), int64_t final_position) {
-  takes::Slicer slicer(settings(1, 0, 0));
+  takes::Slicer slicer(settings());
   slicer.jump(100);
   slicer.set_loop(100, 110);
   slicer.record();
@@ -172,7 +183,7 @@ void every_bit_is_kept() {
   std::vector<float> input;
   for (size_t i = 0; i < 3000; i++) input.push_back(std::bit_cast<float>(patterns[i % 7]));
 
-  takes::Slicer slicer(settings(3, 0, 5));
+  takes::Slicer slicer(settings({.channels = 3, .margin = 5}));
   Memory disk;
   slicer.record();
   slicer.play();
@@ -189,7 +200,7 @@ void every_bit_is_kept() {
 }
 
 void only_a_silent_pass_is_skipped() {
-  takes::Slicer slicer(settings(1, 0, 0));
+  takes::Slicer slicer(settings());
   Memory disk;
   slicer.set_loop(0, 2);
   slicer.record();
@@ -202,47 +213,16 @@ void only_a_silent_pass_is_skipped() {
   EXPECT(disk.skipped == 2 && disk.saved.size() == 1 && disk.saved[0].take.input_frame == 2);
 }
 
-struct DiskFull {};
-
-// Throws from the calls with the given numbers, counting from 0, and logs the ones that it takes.
-struct Unreliable : Memory {
-  std::set<int> failing;
-  int calls = 0;
-  std::string log;
-
-  void attempt(char letter) {
-    if (failing.contains(calls++)) throw DiskFull();
-    log += letter;
-  }
-
-  void begin(const takes::Start &start) override { attempt('b'), Memory::begin(start); }
-  void audio(std::span<const float> samples) override { attempt('a'), Memory::audio(samples); }
-  void keep(const takes::Take &take) override { attempt('k'), Memory::keep(take); }
-  void skip() override { attempt('s'), Memory::skip(); }
-};
-
-// Returns false if the sink threw.
-bool try_drain(takes::Slicer &slicer, takes::Sink &sink) {
-  try {
-    slicer.drain(sink);
-  } catch (const DiskFull &) {
-    return false;
-  }
-  return true;
-}
-
 // This once kept a take of 300 frames with only 200 in its file.
 void a_block_that_fails_leaves_no_hole() {
-  auto roomy = settings(1, 0, 0);
-  roomy.max_backlog = 200;
-  takes::Slicer slicer(roomy);
-  Unreliable disk;
+  takes::Slicer slicer(settings({.max_backlog = 200}));
+  Scripted disk;
   disk.failing = {2};
   slicer.record();
   slicer.play();
   for (int block = 0; block < 3; block++) {
     slicer.push(counting(100 * block + 1, 100 * block + 100));
-    EXPECT(try_drain(slicer, disk) == (block != 1));
+    EXPECT(drain_throws<DiskFull>(slicer, disk) == (block == 1));
   }
   slicer.stop();
   slicer.drain(disk);
@@ -257,8 +237,8 @@ void a_sink_gets_everything_once_whatever_fails() {
   const std::string all_calls = "baakbaasbaak";
   for (int first = 0; first < std::ssize(all_calls); first++) {
     for (int second = first + 1; second <= std::ssize(all_calls); second++) {
-      takes::Slicer slicer(settings(2, 0, 0));
-      Unreliable disk;
+      takes::Slicer slicer(settings({.channels = 2}));
+      Scripted disk;
       disk.failing = {first, second};
       int throws = 0;
       slicer.set_loop(0, 10);
@@ -268,10 +248,10 @@ void a_sink_gets_everything_once_whatever_fails() {
       for (const auto &block : {counting(1, 10), counting(11, 20), rest, rest, counting(21, 30),
                                 counting(31, 40)}) {
         slicer.push(block);
-        while (!try_drain(slicer, disk)) throws++;
+        while (drain_throws<DiskFull>(slicer, disk)) throws++;
       }
       slicer.finish();
-      while (!try_drain(slicer, disk)) throws++;
+      while (drain_throws<DiskFull>(slicer, disk)) throws++;
 
       EXPECT(throws == 2 && disk.log == all_calls);
       EXPECT(disk.saved[0].take.input_frame == 0 && disk.saved[0].samples == counting(1, 20));
@@ -280,19 +260,10 @@ void a_sink_gets_everything_once_whatever_fails() {
   }
 }
 
-bool is_refused(slicer_Problem problem, auto call) {
-  try {
-    call();
-  } catch (const takes::Refused &refused) {
-    return refused.problem == problem;
-  }
-  return false;
-}
-
 void a_mistake_is_an_exception_and_not_a_crash() {
-  EXPECT(is_refused(slicer_Problem_bad_settings, [] { takes::Slicer(settings(-1, 0, 0)); }));
+  EXPECT(is_refused(slicer_Problem_bad_settings, [] { takes::Slicer(settings({.channels = -1})); }));
 
-  takes::Slicer slicer(settings(2, 0, 0));
+  takes::Slicer slicer(settings({.channels = 2}));
   EXPECT(is_refused(slicer_Problem_bad_position, [&] { slicer.jump(INT64_MAX); }));
   EXPECT(is_refused(slicer_Problem_empty_loop, [&] { slicer.set_loop(7, 7); }));
   EXPECT(is_refused(slicer_Problem_empty_range, [&] { slicer.set_punch(7, 7); }));
@@ -333,7 +304,7 @@ void a_loopback_lands_on_its_own_position_as_the_latency_changes() {
 
 // The largest settings need 2^47 bytes, which no machine has.
 void a_slicer_that_is_too_big_ends_no_other_take() {
-  takes::Slicer slicer(settings(1, 0, 0));
+  takes::Slicer slicer(settings());
   slicer.record();
   slicer.play();
   slicer.push(counting(1, 10));
@@ -341,7 +312,8 @@ void a_slicer_that_is_too_big_ends_no_other_take() {
   const int64_t most = slicer_max_setting_frames;
   bool has_thrown = false;
   try {
-    takes::Slicer({slicer_max_channels, most, most, most, 0.0f, most});
+    takes::Slicer({.channels = slicer_max_channels, .latency = most, .margin = most,
+                   .reach_back = most, .silence_level = 0.0f, .max_backlog = most});
   } catch (const std::bad_alloc &) {
     has_thrown = true;
   }
@@ -356,15 +328,15 @@ void a_slicer_that_is_too_big_ends_no_other_take() {
 
 // While the disk is failing, audio waits in the library, and a push that would overwrite it is refused.
 void a_failing_sink_holds_back_the_input() {
-  takes::Slicer slicer(settings(1, 0, 0));
-  Unreliable disk;
+  takes::Slicer slicer(settings());
+  Scripted disk;
   disk.failing = {1, 2};
   slicer.record();
   slicer.play();
   slicer.push(counting(1, 32));
-  EXPECT(!try_drain(slicer, disk));
+  EXPECT(drain_throws<DiskFull>(slicer, disk));
   slicer.push(counting(33, 64));
-  EXPECT(!try_drain(slicer, disk));
+  EXPECT(drain_throws<DiskFull>(slicer, disk));
   EXPECT(is_refused(slicer_Problem_backlog_full, [&] { slicer.push(counting(65, 96)); }));
 
   slicer.drain(disk);
@@ -374,39 +346,13 @@ void a_failing_sink_holds_back_the_input() {
   EXPECT(disk.saved.size() == 1 && disk.saved[0].samples == counting(1, 96));
 }
 
-// Does something of its own at the end of the call with the given number, counting from 0.
-struct Meddling : Memory {
-  int when = 0, calls = 0;
-  std::function<void()> action;
-
-  void meddle() {
-    if (calls++ == when) action();
-  }
-
-  void begin(const takes::Start &start) override { Memory::begin(start), meddle(); }
-  void audio(std::span<const float> samples) override { Memory::audio(samples), meddle(); }
-  void keep(const takes::Take &take) override { Memory::keep(take), meddle(); }
-  void skip() override { Memory::skip(), meddle(); }
-};
-
-// Returns false if the drain was refused, because another is running.
-bool try_nested_drain(takes::Slicer &slicer, takes::Sink &sink) {
-  try {
-    slicer.drain(sink);
-  } catch (const std::logic_error &) {
-    return false;
-  }
-  return true;
-}
-
 void a_drain_from_the_sink_is_refused() {
-  takes::Slicer slicer(settings(1, 0, 0));
-  Meddling disk;
-  bool was_drained = true;
-  disk.when = 1;
-  disk.action = [&] {
+  takes::Slicer slicer(settings());
+  Scripted disk;
+  bool was_refused = false;
+  disk.after[1] = [&] {
     slicer.stop();
-    was_drained = try_nested_drain(slicer, disk);
+    was_refused = drain_throws<std::logic_error>(slicer, disk);
   };
   slicer.record();
   slicer.play();
@@ -414,7 +360,7 @@ void a_drain_from_the_sink_is_refused() {
   slicer.drain(disk);
 
   EXPECT(disk.saved.size() == 1 && disk.saved[0].samples == counting(1, 10));
-  EXPECT(!was_drained);
+  EXPECT(was_refused);
 }
 
 // A sink may make any of the slicer's calls, from any of its own. The takes still follow one another
@@ -435,11 +381,14 @@ void no_call_from_the_sink_spoils_a_take() {
       [](auto &slicer, auto &) { slicer.stop_recording(); },
       [](auto &slicer, auto &) { slicer.finish(); },
       [&](auto &slicer, auto &) { slicer.push(counting(26, 30)), pushed += 5; },
-      [](auto &slicer, auto &sink) { try_nested_drain(slicer, sink); },
-      [](auto &slicer, auto &sink) { try_nested_drain(slicer, sink), try_nested_drain(slicer, sink); },
+      [](auto &slicer, auto &sink) { drain_throws<std::logic_error>(slicer, sink); },
+      [](auto &slicer, auto &sink) {
+        drain_throws<std::logic_error>(slicer, sink);
+        drain_throws<std::logic_error>(slicer, sink);
+      },
       [](auto &slicer, auto &) {
         Memory other;
-        try_nested_drain(slicer, other);
+        drain_throws<std::logic_error>(slicer, other);
       },
   };
 
@@ -448,10 +397,9 @@ void no_call_from_the_sink_spoils_a_take() {
   std::fill_n(input.begin(), 10, 0.0f);
   for (const Action &action : actions) {
     for (int when = 0; when < 8; when++) {
-      takes::Slicer slicer(settings(1, 0, 0));
-      Meddling disk;
-      disk.when = when;
-      disk.action = [&] { action(slicer, disk); };
+      takes::Slicer slicer(settings());
+      Scripted disk;
+      disk.after[when] = [&] { action(slicer, disk); };
       slicer.set_loop(0, 10);
       slicer.record();
       slicer.play();
