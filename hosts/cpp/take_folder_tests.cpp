@@ -6,85 +6,12 @@
 
 namespace {
 
-// Says whether a drain succeeds while no file can grow beyond `room` bytes.
-bool drain_fits(takes::Slicer &slicer, takes::Sink &sink, rlim_t room) {
-  return error_of([&] { slicer.drain(sink); }, room).empty();
-}
-
-void a_full_disk_leaves_a_take_that_plays(const std::filesystem::path &folder) {
-  std::filesystem::remove_all(folder);
-  std::ostringstream report;
-  TakeFolder disk(folder, 48000, report);
-  takes::Slicer slicer(settings({.max_backlog = 4096}));
-  const std::vector<float> input = counting(1, 4096);
-  const rlim_t room = header_size + 5000;
-  slicer.record();
-  slicer.play();
-  slicer.push(input);
-  slicer.finish();
-  EXPECT(!drain_fits(slicer, disk, room));
-
-  // The wrapper hands out 1,024 frames at a time, and there was room for the first lot.
-  EXPECT(playable(contents(folder / "take-1.wav")) == bytes_of(std::span(input).first(1024)));
-
-  slicer.drain(disk);
-  EXPECT(playable(contents(folder / "take-1.wav")) == bytes_of(input));
-}
-
-// Each file's name and contents. The report is under the name "".
-using Results = std::map<std::string, std::string>;
-
-// Records passes of 5, 10 and 15 frames, of which the second is silent. Each drain has only `room`
-// bytes for a file at its first two tries, and all that it needs at the third.
-Results record_with(rlim_t room, const std::filesystem::path &folder) {
-  std::filesystem::remove_all(folder);
-  std::ostringstream report;
-  TakeFolder disk(folder, 48000, report);
-  takes::Slicer slicer(settings({.max_backlog = 5}));
-  std::vector<float> input = counting(1, 30);
-  std::fill_n(input.begin() + 5, 10, 0.0f);
-  slicer.play();
-
-  size_t start = 0;
-  for (size_t end : {5, 15, 30}) {
-    const auto path = folder / (start == 0 ? "take-1.wav" : "take-2.wav");
-    auto drain = [&](size_t saved_until) {
-      if (drain_fits(slicer, disk, room) || drain_fits(slicer, disk, room)) return;
-
-      // If the recorder gave up now, the take would have all that earlier drains gave it.
-      const auto saved = std::span(input).subspan(start, saved_until - start);
-      EXPECT(playable(contents(path)) == bytes_of(saved));
-      slicer.drain(disk);
-    };
-
-    slicer.record();
-    for (size_t at = start; at < end; at += 5) {
-      slicer.push(std::span(input).subspan(at, 5));
-      drain(at);
-    }
-    slicer.stop_recording();
-    drain(end);
-    start = end;
-  }
-
-  Results results = {{"", report.str()}};
-  for (const auto &file : std::filesystem::directory_iterator(folder)) {
-    results[file.path().filename()] = contents(file);
-  }
-  EXPECT(results.size() == 3);
-  EXPECT(playable(results["take-1.wav"]) == bytes_of(std::span(input).first(5)));
-  EXPECT(playable(results["take-2.wav"]) == bytes_of(std::span(input).last(15)));
-  return results;
-}
-
-void the_disk_may_fill_at_any_byte(const std::filesystem::path &folder) {
-  const rlim_t enough = header_size + 15 * sizeof(float);
-  const Results undisturbed = record_with(enough, folder);
-  for (rlim_t room = 0; room < enough; room++) EXPECT(record_with(room, folder) == undisturbed);
-}
+// ---- Helpers ----
 
 constexpr float silence = 0.0f, sound = 0.5f, other_sound = 0.25f;
 const std::string skipped = "skipped a silent pass\n";
+const std::string not_saved =
+    "not saved as take-1.wav: 48000 frames at 0, with margins of 100 and 100\n";
 
 // A sink and its report.
 struct Folder {
@@ -138,6 +65,206 @@ Files keep_a_take_in(const fs::path &path) {
   return files_in(path);
 }
 
+// Leaves a take in the sink, from a slicer that's dropped without `finish`.
+void abandon_a_take_in(Folder &folder) {
+  Recorder recorder;
+  recorder.record(folder, 48000, sound);
+  recorder.slicer.stop();
+  recorder.slicer.drain(folder.sink);
+}
+
+void replace_with_a_copy(const fs::path &path) {
+  fs::copy_file(path, "copy");
+  fs::rename("copy", path);
+}
+
+// Ends a take of 48,000 frames that can't be saved in a, and then records one that can.
+void expect_loss_and_recovery(Recorder &recorder, Folder &a, const std::string &next_name) {
+  EXPECT(error_of([&] { recorder.end(a, sound); }).find("a/take-1.wav") != std::string::npos);
+  EXPECT(a.report.str() == not_saved);
+  recorder.slicer.drain(a.sink);
+  EXPECT(a.report.str() == not_saved);
+
+  recorder.record_and_end(a, 4800, sound);
+  EXPECT(a.report.str() ==
+         not_saved + next_name + ": 4800 frames at 48000, with margins of 100 and 100\n");
+  EXPECT(plays("a/" + next_name, 5000, sound));
+}
+
+std::string little_endian(uint32_t number, int size) {
+  std::string bytes;
+  for (int i = 0; i < size; i++) bytes += char(number >> 8 * i);
+  return bytes;
+}
+
+// Says whether a drain succeeds while no file can grow beyond `room` bytes.
+bool drain_fits(takes::Slicer &slicer, takes::Sink &sink, rlim_t room) {
+  return error_of([&] { slicer.drain(sink); }, room).empty();
+}
+
+// Each file's name and contents. The report is under the name "".
+using Results = std::map<std::string, std::string>;
+
+// Records passes of 5, 10 and 15 frames, of which the second is silent. Each drain has only `room`
+// bytes for a file at its first two tries, and all that it needs at the third.
+Results record_with(rlim_t room, const fs::path &top) {
+  start_in(top);
+  std::ostringstream report;
+  TakeFolder disk(top, 48000, report);
+  takes::Slicer slicer(settings({.max_backlog = 5}));
+  std::vector<float> input = counting(1, 30);
+  std::fill_n(input.begin() + 5, 10, 0.0f);
+  slicer.play();
+
+  size_t start = 0;
+  for (size_t end : {5, 15, 30}) {
+    const auto path = top / (start == 0 ? "take-1.wav" : "take-2.wav");
+    auto drain = [&](size_t saved_until) {
+      if (drain_fits(slicer, disk, room) || drain_fits(slicer, disk, room)) return;
+
+      // If the recorder gave up now, the take would have all that earlier drains gave it.
+      const auto saved = std::span(input).subspan(start, saved_until - start);
+      EXPECT(playable(contents(path)) == bytes_of(saved));
+      slicer.drain(disk);
+    };
+
+    slicer.record();
+    for (size_t at = start; at < end; at += 5) {
+      slicer.push(std::span(input).subspan(at, 5));
+      drain(at);
+    }
+    slicer.stop_recording();
+    drain(end);
+    start = end;
+  }
+
+  Results results = {{"", report.str()}};
+  for (const auto &file : fs::directory_iterator(top)) {
+    results[file.path().filename()] = contents(file);
+  }
+  EXPECT(results.size() == 3);
+  EXPECT(playable(results["take-1.wav"]) == bytes_of(std::span(input).first(5)));
+  EXPECT(playable(results["take-2.wav"]) == bytes_of(std::span(input).last(15)));
+  return results;
+}
+
+// ---- Each pass gets a WAV file in the folder that the sink was given ----
+
+void a_take_is_a_mono_wav_file_of_floats(const fs::path &top) {
+  start_in(top);
+  Folder a("a", 44100);
+  Recorder().record_and_end(a, 4800, sound);
+
+  auto u16 = [](uint16_t number) { return little_endian(number, 2); };
+  auto u32 = [](uint32_t number) { return little_endian(number, 4); };
+  const std::string format = u16(3) + u16(1) + u32(44100) + u32(176400) + u16(4) + u16(32);
+  const std::string wav = contents("a/take-1.wav");
+  EXPECT(wav.size() == 20044);
+  EXPECT(wav.starts_with("RIFF" + u32(20036) + "WAVEfmt " + u32(16) + format + "data" + u32(20000)));
+}
+
+void a_relative_folder_stays_where_it_was(const fs::path &top) {
+  start_in(top);
+  const Files kept = keep_a_take_in(top / "o/a");
+  Folder a("a");
+  Recorder recorder;
+  recorder.record(a, 9600, silence);
+  fs::current_path("o");
+  recorder.end(a, silence);
+  EXPECT(a.report.str() == skipped && fs::is_empty(top / "a"));
+
+  recorder.record_and_end(a, 4800, sound);
+  EXPECT(plays(top / "a/take-1.wav", 5000, sound));
+  EXPECT(files_in(top / "o/a") == kept);
+}
+
+void a_pass_waits_for_a_deleted_folder_to_come_back(const fs::path &top) {
+  start_in(top);
+  Folder a("a");
+  fs::remove("a");
+  Recorder recorder;
+  EXPECT(error_of([&] { recorder.record(a, 480, sound); }) != "");
+  EXPECT(drain_throws<std::system_error>(recorder.slicer, a.sink));
+  EXPECT(!fs::exists("a"));
+
+  fs::create_directory("a");
+  recorder.slicer.drain(a.sink);
+  recorder.push(a, 9 * 480, sound);
+  recorder.end(a, sound);
+  EXPECT(a.report.str() == "take-1.wav: 4800 frames at 0, with margins of 100 and 100\n");
+  EXPECT(plays("a/take-1.wav", 5000, sound));
+}
+
+// ---- A call that fails can be repeated ----
+
+void a_full_disk_leaves_a_take_that_plays(const fs::path &top) {
+  start_in(top);
+  std::ostringstream report;
+  TakeFolder disk(top, 48000, report);
+  takes::Slicer slicer(settings({.max_backlog = 4096}));
+  const std::vector<float> input = counting(1, 4096);
+  const rlim_t room = header_size + 5000;
+  slicer.record();
+  slicer.play();
+  slicer.push(input);
+  slicer.finish();
+  EXPECT(!drain_fits(slicer, disk, room));
+
+  // The wrapper hands out 1,024 frames at a time, and there was room for the first lot.
+  EXPECT(playable(contents(top / "take-1.wav")) == bytes_of(std::span(input).first(1024)));
+
+  slicer.drain(disk);
+  EXPECT(playable(contents(top / "take-1.wav")) == bytes_of(input));
+}
+
+void the_disk_may_fill_at_any_byte(const fs::path &top) {
+  const rlim_t enough = header_size + 15 * sizeof(float);
+  const Results undisturbed = record_with(enough, top);
+  for (rlim_t room = 0; room < enough; room++) EXPECT(record_with(room, top) == undisturbed);
+}
+
+void a_begin_that_fails_leaves_no_pass_open(const fs::path &top) {
+  start_in(top);
+  Folder a("a");
+  a.sink.begin({});
+  a.sink.audio(std::vector(100, sound));
+  const Files unfinished = files_in("a");
+  EXPECT(error_of([&] { a.sink.begin({}); }, 0) != "");
+  EXPECT(error_of([&] { a.sink.audio(std::vector(100, sound)); }) != "");
+  EXPECT(files_in("a") == unfinished);
+}
+
+void a_verdict_can_be_repeated_if_the_report_throws(const fs::path &top) {
+  const std::string line = "take-1.wav: 9300 frames at 0, with margins of 100 and 0\n";
+  for (const std::string &expected : {skipped, line, "not saved as " + line}) {
+    start_in(top);
+    std::stringbuf broken(std::ios::in), working;
+    std::ostream report(&broken);
+    report.exceptions(std::ios::badbit);
+    TakeFolder sink("a", 48000, report);
+    const takes::Take take = {0, 9300, 100, 0, 300, slicer_Coverage_free};
+    auto verdict = [&] { expected == skipped ? sink.skip() : sink.keep(take); };
+
+    sink.begin({0, 100});
+    sink.audio(std::vector(9400, expected == skipped ? silence : sound));
+    EXPECT(error_of(verdict) != "");
+    report.rdbuf(&working);
+    if (expected.starts_with("not saved")) {
+      fs::remove("a/take-1.wav");
+      EXPECT(error_of(verdict) != "");
+    }
+    verdict();
+    EXPECT(working.str() == expected);
+
+    sink.begin({0, 100});
+    sink.audio(std::vector(9400, sound));
+    sink.keep(take);
+    EXPECT(working.str().starts_with(expected + "take-"));
+  }
+}
+
+// ---- A pass belongs to the sink that began it ----
+
 void a_verdict_on_another_sinks_pass_is_refused(const fs::path &top) {
   for (auto [path, level] : {std::pair{"a", silence}, {"b", silence}, {"a", sound}}) {
     start_in(top);
@@ -180,6 +307,24 @@ void the_sink_can_only_be_changed_between_passes(const fs::path &top) {
   EXPECT(plays("b/take-1.wav", 5000, sound));
 }
 
+void an_unfinished_take_isnt_continued_by_another_sinks_pass(const fs::path &top) {
+  for (float level : {other_sound, silence}) {
+    start_in(top);
+    Folder a("a"), b("b");
+    abandon_a_take_in(b);
+    const Files unfinished = files_in("b");
+    Recorder recorder;
+    recorder.record(a, 48000, level);
+    EXPECT(error_of([&] { recorder.end(b, level); }) != "");
+    EXPECT(files_in("b") == unfinished && b.report.str() == "");
+
+    recorder.slicer.drain(a.sink);
+    EXPECT(level == silence ? fs::is_empty("a") : plays("a/take-1.wav", 48200, level));
+  }
+}
+
+// ---- One pass never deletes or changes another's file ----
+
 void a_skip_spares_a_take_that_has_its_files_name(const fs::path &top) {
   for (bool is_folder_moved : {false, true}) {
     start_in(top);
@@ -203,29 +348,6 @@ void a_skip_spares_a_take_that_has_its_files_name(const fs::path &top) {
   }
 }
 
-void a_relative_folder_stays_where_it_was(const fs::path &top) {
-  start_in(top);
-  const Files kept = keep_a_take_in(top / "o/a");
-  Folder a("a");
-  Recorder recorder;
-  recorder.record(a, 9600, silence);
-  fs::current_path("o");
-  recorder.end(a, silence);
-  EXPECT(a.report.str() == skipped && fs::is_empty(top / "a"));
-
-  recorder.record_and_end(a, 4800, sound);
-  EXPECT(plays(top / "a/take-1.wav", 5000, sound));
-  EXPECT(files_in(top / "o/a") == kept);
-}
-
-// Leaves a take in the sink, from a slicer that's dropped without `finish`.
-void abandon_a_take_in(Folder &folder) {
-  Recorder recorder;
-  recorder.record(folder, 48000, sound);
-  recorder.slicer.stop();
-  recorder.slicer.drain(folder.sink);
-}
-
 void a_second_slicer_leaves_an_unfinished_take_alone(const fs::path &top) {
   for (float level : {other_sound, silence}) {
     start_in(top);
@@ -243,42 +365,43 @@ void a_second_slicer_leaves_an_unfinished_take_alone(const fs::path &top) {
   }
 }
 
-void an_unfinished_take_isnt_continued_by_another_sinks_pass(const fs::path &top) {
-  for (float level : {other_sound, silence}) {
-    start_in(top);
-    Folder a("a"), b("b");
-    abandon_a_take_in(b);
-    const Files unfinished = files_in("b");
-    Recorder recorder;
-    recorder.record(a, 48000, level);
-    EXPECT(error_of([&] { recorder.end(b, level); }) != "");
-    EXPECT(files_in("b") == unfinished && b.report.str() == "");
-
-    recorder.slicer.drain(a.sink);
-    EXPECT(level == silence ? fs::is_empty("a") : plays("a/take-1.wav", 48200, level));
+void two_slicers_on_one_thread_can_share_a_folder(const fs::path &top) {
+  start_in(top);
+  Folder first("a"), second("a");
+  Recorder resting, playing;
+  for (int block = 0; block < 10; block++) {
+    resting.record(first, 480, silence);
+    playing.record(second, 480, sound);
   }
+  resting.end(first, silence);
+  playing.end(second, sound);
+
+  EXPECT(first.report.str() == skipped);
+  EXPECT(second.report.str() == "take-2.wav: 4800 frames at 0, with margins of 100 and 100\n");
+  EXPECT(files_in("a").size() == 1 && plays("a/take-2.wav", 5000, sound));
 }
 
-const std::string first_line = "take-1.wav: 48000 frames at 0, with margins of 100 and 100\n";
-const std::string not_saved = "not saved as " + first_line;
+void recorders_on_several_threads_can_share_a_folder(const fs::path &top) {
+  start_in(top);
+  fs::create_directory("a");
+  std::vector<std::thread> threads;
+  for (float level : {0.1f, 0.2f, 0.3f, 0.4f}) {
+    threads.emplace_back([level] {
+      Folder a("a");
+      Recorder recorder;
+      for (int pass = 0; pass < 50; pass++) recorder.record_and_end(a, 4800, pass % 2 * level);
 
-void replace_with_a_copy(const fs::path &path) {
-  fs::copy_file(path, "copy");
-  fs::rename("copy", path);
+      std::istringstream report(a.report.str());
+      for (std::string line; std::getline(report, line);) {
+        EXPECT(line + "\n" == skipped || plays("a/" + line.substr(0, line.find(':')), 5000, level));
+      }
+    });
+  }
+  for (std::thread &thread : threads) thread.join();
+  EXPECT(files_in("a").size() == 4 * 25);
 }
 
-// Ends a take of 48,000 frames that can't be saved in a, and then records one that can.
-void expect_loss_and_recovery(Recorder &recorder, Folder &a, const std::string &next_name) {
-  EXPECT(error_of([&] { recorder.end(a, sound); }).find("a/take-1.wav") != std::string::npos);
-  EXPECT(a.report.str() == not_saved);
-  recorder.slicer.drain(a.sink);
-  EXPECT(a.report.str() == not_saved);
-
-  recorder.record_and_end(a, 4800, sound);
-  EXPECT(a.report.str() ==
-         not_saved + next_name + ": 4800 frames at 48000, with margins of 100 and 100\n");
-  EXPECT(plays("a/" + next_name, 5000, sound));
-}
+// ---- A take is only reported as saved if its name leads to all of it ----
 
 void a_take_whose_file_is_replaced_isnt_saved(const fs::path &top) {
   start_in(top);
@@ -308,19 +431,6 @@ void a_take_whose_file_is_deleted_or_renamed_isnt_saved(const fs::path &top) {
   }
 }
 
-void the_sink_can_be_changed_once_a_take_is_reported_as_not_saved(const fs::path &top) {
-  start_in(top);
-  Folder a("a"), b("b");
-  Recorder recorder;
-  recorder.record(a, 48000, sound);
-  fs::remove_all("a");
-  EXPECT(error_of([&] { recorder.end(a, sound); }) != "");
-
-  recorder.record_and_end(b, 4800, sound);
-  EXPECT(a.report.str() == not_saved);
-  EXPECT(b.report.str() == "take-1.wav: 4800 frames at 48000, with margins of 100 and 100\n");
-}
-
 void a_take_whose_file_fails_to_close_isnt_saved(const fs::path &top) {
   start_in(top);
   Folder a("a");
@@ -346,55 +456,6 @@ void a_take_is_saved_in_a_copy_only_if_that_has_every_byte(const fs::path &top) 
   }
 }
 
-void a_verdict_can_be_repeated_if_the_report_throws(const fs::path &top) {
-  const std::string line = "take-1.wav: 9300 frames at 0, with margins of 100 and 0\n";
-  for (const std::string &expected : {skipped, line, "not saved as " + line}) {
-    start_in(top);
-    std::stringbuf broken(std::ios::in), working;
-    std::ostream report(&broken);
-    report.exceptions(std::ios::badbit);
-    TakeFolder sink("a", 48000, report);
-    const takes::Take take = {0, 9300, 100, 0, 300, slicer_Coverage_free};
-    auto verdict = [&] { expected == skipped ? sink.skip() : sink.keep(take); };
-
-    sink.begin({0, 100});
-    sink.audio(std::vector(9400, expected == skipped ? silence : sound));
-    EXPECT(error_of(verdict) != "");
-    report.rdbuf(&working);
-    if (expected.starts_with("not saved")) {
-      fs::remove("a/take-1.wav");
-      EXPECT(error_of(verdict) != "");
-    }
-    verdict();
-    EXPECT(working.str() == expected);
-
-    sink.begin({0, 100});
-    sink.audio(std::vector(9400, sound));
-    sink.keep(take);
-    EXPECT(working.str().starts_with(expected + "take-"));
-  }
-}
-
-void recorders_on_several_threads_can_share_a_folder(const fs::path &top) {
-  start_in(top);
-  fs::create_directory("a");
-  std::vector<std::thread> threads;
-  for (float level : {0.1f, 0.2f, 0.3f, 0.4f}) {
-    threads.emplace_back([level] {
-      Folder a("a");
-      Recorder recorder;
-      for (int pass = 0; pass < 50; pass++) recorder.record_and_end(a, 4800, pass % 2 * level);
-
-      std::istringstream report(a.report.str());
-      for (std::string line; std::getline(report, line);) {
-        EXPECT(line + "\n" == skipped || plays("a/" + line.substr(0, line.find(':')), 5000, level));
-      }
-    });
-  }
-  for (std::thread &thread : threads) thread.join();
-  EXPECT(files_in("a").size() == 4 * 25);
-}
-
 void a_take_isnt_saved_in_an_emptied_file_or_a_pipe(const fs::path &top) {
   for (bool is_pipe : {false, true}) {
     start_in(top);
@@ -409,15 +470,31 @@ void a_take_isnt_saved_in_an_emptied_file_or_a_pipe(const fs::path &top) {
   }
 }
 
-void a_begin_that_fails_leaves_no_pass_open(const fs::path &top) {
+// ---- A take that isn't saved is reported once, and holds nothing up ----
+
+void the_line_of_a_take_that_isnt_saved_is_flushed(const fs::path &top) {
   start_in(top);
-  Folder a("a");
-  a.sink.begin({});
-  a.sink.audio(std::vector(100, sound));
-  const Files unfinished = files_in("a");
-  EXPECT(error_of([&] { a.sink.begin({}); }, 0) != "");
-  EXPECT(error_of([&] { a.sink.audio(std::vector(100, sound)); }) != "");
-  EXPECT(files_in("a") == unfinished);
+  std::ofstream report("report.txt");
+  TakeFolder sink("a", 48000, report);
+  Recorder recorder;
+  recorder.record(sink, 4800, sound);
+  fs::remove("a/take-1.wav");
+  EXPECT(error_of([&] { recorder.end(sink, sound); }) != "");
+  EXPECT(contents("report.txt") ==
+         "not saved as take-1.wav: 4800 frames at 0, with margins of 100 and 100\n");
+}
+
+void the_sink_can_be_changed_once_a_take_is_reported_as_not_saved(const fs::path &top) {
+  start_in(top);
+  Folder a("a"), b("b");
+  Recorder recorder;
+  recorder.record(a, 48000, sound);
+  fs::remove_all("a");
+  EXPECT(error_of([&] { recorder.end(a, sound); }) != "");
+
+  recorder.record_and_end(b, 4800, sound);
+  EXPECT(a.report.str() == not_saved);
+  EXPECT(b.report.str() == "take-1.wav: 4800 frames at 48000, with margins of 100 and 100\n");
 }
 
 void a_backup_folder_reports_a_take_that_the_other_lost(const fs::path &top) {
@@ -449,95 +526,37 @@ void a_backup_folder_reports_a_take_that_the_other_lost(const fs::path &top) {
   }
 }
 
-std::string little_endian(uint32_t number, int size) {
-  std::string bytes;
-  for (int i = 0; i < size; i++) bytes += char(number >> 8 * i);
-  return bytes;
-}
-
-void a_take_is_a_mono_wav_file_of_floats(const fs::path &top) {
-  start_in(top);
-  Folder a("a", 44100);
-  Recorder().record_and_end(a, 4800, sound);
-
-  auto u16 = [](uint16_t number) { return little_endian(number, 2); };
-  auto u32 = [](uint32_t number) { return little_endian(number, 4); };
-  const std::string format = u16(3) + u16(1) + u32(44100) + u32(176400) + u16(4) + u16(32);
-  const std::string wav = contents("a/take-1.wav");
-  EXPECT(wav.size() == 20044);
-  EXPECT(wav.starts_with("RIFF" + u32(20036) + "WAVEfmt " + u32(16) + format + "data" + u32(20000)));
-}
-
-void the_line_of_a_take_that_isnt_saved_is_flushed(const fs::path &top) {
-  start_in(top);
-  std::ofstream report("report.txt");
-  TakeFolder sink("a", 48000, report);
-  Recorder recorder;
-  recorder.record(sink, 4800, sound);
-  fs::remove("a/take-1.wav");
-  EXPECT(error_of([&] { recorder.end(sink, sound); }) != "");
-  EXPECT(contents("report.txt") ==
-         "not saved as take-1.wav: 4800 frames at 0, with margins of 100 and 100\n");
-}
-
-void a_pass_waits_for_a_deleted_folder_to_come_back(const fs::path &top) {
-  start_in(top);
-  Folder a("a");
-  fs::remove("a");
-  Recorder recorder;
-  EXPECT(error_of([&] { recorder.record(a, 480, sound); }) != "");
-  EXPECT(drain_throws<std::system_error>(recorder.slicer, a.sink));
-  EXPECT(!fs::exists("a"));
-
-  fs::create_directory("a");
-  recorder.slicer.drain(a.sink);
-  recorder.push(a, 9 * 480, sound);
-  recorder.end(a, sound);
-  EXPECT(a.report.str() == "take-1.wav: 4800 frames at 0, with margins of 100 and 100\n");
-  EXPECT(plays("a/take-1.wav", 5000, sound));
-}
-
-void two_slicers_on_one_thread_can_share_a_folder(const fs::path &top) {
-  start_in(top);
-  Folder first("a"), second("a");
-  Recorder resting, playing;
-  for (int block = 0; block < 10; block++) {
-    resting.record(first, 480, silence);
-    playing.record(second, 480, sound);
-  }
-  resting.end(first, silence);
-  playing.end(second, sound);
-
-  EXPECT(first.report.str() == skipped);
-  EXPECT(second.report.str() == "take-2.wav: 4800 frames at 0, with margins of 100 and 100\n");
-  EXPECT(files_in("a").size() == 1 && plays("a/take-2.wav", 5000, sound));
-}
-
 }  // namespace
 
 int main(int count, char **arguments) {
   EXPECT(count == 2);
   const fs::path top = fs::absolute(arguments[1]);
-  the_disk_may_fill_at_any_byte(top);
+
+  a_take_is_a_mono_wav_file_of_floats(top);
+  a_relative_folder_stays_where_it_was(top);
+  a_pass_waits_for_a_deleted_folder_to_come_back(top);
+
   a_full_disk_leaves_a_take_that_plays(top);
+  the_disk_may_fill_at_any_byte(top);
+  a_begin_that_fails_leaves_no_pass_open(top);
+  a_verdict_can_be_repeated_if_the_report_throws(top);
+
   a_verdict_on_another_sinks_pass_is_refused(top);
   the_sink_can_only_be_changed_between_passes(top);
-  a_skip_spares_a_take_that_has_its_files_name(top);
-  a_relative_folder_stays_where_it_was(top);
-  a_second_slicer_leaves_an_unfinished_take_alone(top);
   an_unfinished_take_isnt_continued_by_another_sinks_pass(top);
+
+  a_skip_spares_a_take_that_has_its_files_name(top);
+  a_second_slicer_leaves_an_unfinished_take_alone(top);
+  two_slicers_on_one_thread_can_share_a_folder(top);
+  recorders_on_several_threads_can_share_a_folder(top);
+
   a_take_whose_file_is_replaced_isnt_saved(top);
   a_take_whose_file_is_deleted_or_renamed_isnt_saved(top);
-  the_sink_can_be_changed_once_a_take_is_reported_as_not_saved(top);
   a_take_whose_file_fails_to_close_isnt_saved(top);
   a_take_is_saved_in_a_copy_only_if_that_has_every_byte(top);
-  a_verdict_can_be_repeated_if_the_report_throws(top);
-  recorders_on_several_threads_can_share_a_folder(top);
   a_take_isnt_saved_in_an_emptied_file_or_a_pipe(top);
-  a_begin_that_fails_leaves_no_pass_open(top);
-  a_backup_folder_reports_a_take_that_the_other_lost(top);
-  a_take_is_a_mono_wav_file_of_floats(top);
+
   the_line_of_a_take_that_isnt_saved_is_flushed(top);
-  a_pass_waits_for_a_deleted_folder_to_come_back(top);
-  two_slicers_on_one_thread_can_share_a_folder(top);
+  the_sink_can_be_changed_once_a_take_is_reported_as_not_saved(top);
+  a_backup_folder_reports_a_take_that_the_other_lost(top);
 }
