@@ -59,6 +59,8 @@ fn with_one_sample(at: Size, sample: F32) -> Recorder {
   recorder
 }
 
+// ---- A take is its own audio, placed by the latency that it was played with ----
+
 test "a take is moved back by the latency, and has a margin at each end" {
   var recorder = Recorder(mono)
   recorder.perform(10)
@@ -72,6 +74,72 @@ test "a take is moved back by the latency, and has a margin at each end" {
   expect recorder.saved == [Saved { cut, samples: counting(12, 21) }]
 }
 
+test "a margin is short where the input begins or finishes" {
+  var recorder = Recorder(Settings { ..mono, latency: 1, margin: 5 })
+  recorder.record_for(4)
+  recorder.stop_for(3)
+  recorder.slicer.finish()
+  recorder.drain()
+
+  cut = Take { position: 0, frames: 4, lead_in: 1, lead_out: 2, input_frame: 1, coverage: :free }
+  expect recorder.saved == [Saved { cut, samples: counting(1, 7) }]
+}
+
+test "a new latency places the take, and sets the time of its verdict" {
+  var recorder = Recorder(studio)
+  recorder.slicer.set_latency(7)
+  recorder.record_for(10)
+  recorder.stop_for(8)
+  expect recorder.saved.is_empty()
+  recorder.perform(1)
+  expect recorder.spans() == [(0, 10)] and recorder.input_frames() == [7]
+}
+
+test "between takes, the latency may go up, go down or stay the same" {
+  latency = each(8, 0, 3)
+  var recorder = Recorder(studio)
+  recorder.record_for(10)
+  recorder.stop_for(10)
+  recorder.slicer.set_latency(latency)
+  recorder.record_for(10)
+  recorder.stop_for(100)
+
+  expect recorder.spans() == [(0, 10), (10, 20)] and recorder.input_frames() == [3, 20 + latency]
+  expect recorder.saved.all(saved => saved.cut.lead_in == 2 and saved.cut.lead_out == 2)
+  expect recorder.saved[1].samples == counting(19 + latency, 32 + latency)
+}
+
+test "a take that's still on its way in keeps its latency, its audio and its time" {
+  var recorder = Recorder(studio)
+  recorder.record_for(10)
+  recorder.slicer.stop()
+  recorder.slicer.set_latency(each(3, 8, 1 << 31))
+  recorder.perform(4)
+  expect recorder.saved.is_empty()
+  recorder.perform(1)
+  expect recorder.spans() == [(0, 10)]
+  expect recorder.input_frames() == [3] and recorder.saved[0].samples == counting(2, 15)
+}
+
+test "takes that haven't been drained each keep their own latency" {
+  var recorder = Recorder(Settings { ..studio, max_backlog: 60 })
+  for n, latency in [8, 0, 5] {
+    recorder.slicer.record()
+    recorder.slicer.play()
+    recorder.push(counting(20 * n + 1, 20 * n + 10))
+    recorder.slicer.stop()
+    recorder.push(counting(20 * n + 11, 20 * n + 20))
+    recorder.slicer.set_latency(latency)
+  }
+
+  recorder.drain()
+  expect recorder.spans() == [(0, 10), (10, 20), (20, 30)]
+  expect recorder.input_frames() == [3, 28, 40]
+  expect recorder.files() == [counting(2, 15), counting(27, 40), counting(39, 52)]
+}
+
+// ---- Passes follow the loop and the punch range, and lose nothing ----
+
 test "passes meet exactly, and stopping in the middle of one keeps it" {
   var recorder = Recorder(Settings { ..mono, channels: 2 })
   recorder.slicer.record()
@@ -82,36 +150,6 @@ test "passes meet exactly, and stopping in the middle of one keeps it" {
 
   expect recorder.spans() == [(0, 10), (0, 10), (0, 4)]
   expect recorder.files() == [counting(3, 30), counting(23, 50), counting(43, 58)]
-}
-
-test "a pass is kept as soon as its lead-out is in, while the loop is still being recorded" {
-  var recorder = Recorder(Settings { ..mono, reach_back: each(0, 50) })
-  recorder.slicer.record()
-  recorder.slicer.play()
-  recorder.slicer.set_loop(0, 10)
-  recorder.perform(5)
-  for passes in 0..3 {
-    recorder.perform(9)
-    expect recorder.saved.size == passes
-    recorder.perform(1)
-    expect recorder.saved.size == passes + 1
-  }
-}
-
-test "with no latency or margin, a pass waits for one frame to show that it's over" {
-  var recorder = Recorder(Settings { ..mono, latency: 0, margin: 0 })
-  recorder.slicer.record()
-  recorder.slicer.play()
-  recorder.slicer.set_loop(0, 10)
-  recorder.perform(10)
-  expect recorder.saved.is_empty()
-
-  // The song is back at 0, but nothing has been played there, so it can still go on from 10.
-  recorder.slicer.jump(10)
-  recorder.perform(3)
-  recorder.slicer.jump(0)
-  recorder.perform(1)
-  expect recorder.spans() == [(0, 13)]
 }
 
 test "a loop that's cleared at its end has gone round, unless a jump says where the song is" {
@@ -141,155 +179,6 @@ test "a loop that's set to end at the playhead is passed, unless a jump says whe
 
   expected: List<(Int, Int)> = if has_jump { [(0, 10), (0, 10), (0, 5)] } else { [(0, 25)] }
   expect recorder.spans() == expected
-}
-
-test "a late Record has the audio that it reached for, and a margin before that" {
-  var recorder = Recorder(Settings { ..mono, latency: 0, reach_back: 20 })
-  recorder.slicer.play()
-  recorder.perform(100)
-  recorder.slicer.record()
-  recorder.perform(5)
-  recorder.slicer.stop_recording()
-  recorder.perform(2)
-
-  cut = Take { position: 80, frames: 25, lead_in: 2, lead_out: 2, input_frame: 80, coverage: :free }
-  expect recorder.saved == [Saved { cut, samples: counting(79, 107) }]
-}
-
-test "one sample in any channel keeps its own pass, and not a neighbor whose margin has it" {
-  at = each(26..46)
-  recorder = with_one_sample(at, each(F32(0.26), F32(-0.26), F32.nan()))
-  expect recorder.input_frames() == [13] and recorder.skipped == 2
-  expect recorder.saved[0].samples.size == 28
-}
-
-test "sound before the first pass or after the last keeps nothing" {
-  recorder = with_one_sample(each(5, 66), 1.0)
-  expect recorder.saved.is_empty() and recorder.skipped == 3
-}
-
-test "a margin is short where the input begins or finishes" {
-  var recorder = Recorder(Settings { ..mono, latency: 1, margin: 5 })
-  recorder.record_for(4)
-  recorder.stop_for(3)
-  recorder.slicer.finish()
-  recorder.drain()
-
-  cut = Take { position: 0, frames: 4, lead_in: 1, lead_out: 2, input_frame: 1, coverage: :free }
-  expect recorder.saved == [Saved { cut, samples: counting(1, 7) }]
-}
-
-test "losing the device keeps what had arrived, and makes no take of what hadn't" {
-  var recorder = Recorder(mono)
-  recorder.slicer.record()
-  recorder.slicer.play()
-  recorder.slicer.set_loop(0, 10)
-  recorder.perform(21)
-  recorder.slicer.finish()
-  recorder.drain()
-
-  expect recorder.spans() == [(0, 10), (0, 8)] and recorder.start is none
-  expect recorder.slicer.push([F32(1)]) fails :finished
-}
-
-test "a block that's refused can be pushed after reading" {
-  var recorder = Recorder(mono)
-  recorder.slicer.record()
-  recorder.slicer.play()
-  recorder.push(counting(1, 3))
-  expect recorder.push(counting(4, 5)) fails :backlog_full
-  expect recorder.slicer.position() == 3
-
-  recorder.drain()
-  recorder.push(counting(4, 7))
-  recorder.slicer.finish()
-  recorder.drain()
-  expect recorder.saved[0].samples == counting(2, 7)
-}
-
-test "bad arguments are refused" {
-  var slicer = Slicer(Settings { ..mono, channels: 2 }), buffer = [F32(0)]
-  expect slicer.push(counting(1, 3)) fails :partial_frame
-  expect slicer.read(edit buffer) fails :no_room
-  expect slicer.set_loop(5, each(4, 5)) fails :empty_loop
-  expect slicer.set_loop(0, Int.max_value()) fails :bad_position
-  expect slicer.set_loop(Int.min_value(), 0) fails :bad_position
-  expect slicer.jump(each(Int.min_value(), Int.max_value())) fails :bad_position
-}
-
-test "the limits that the notes give are accepted, and nothing beyond them" {
-  expect Slicer(Settings { ..mono, channels: 4096, latency: 1 << 31, silence_level: 0.0 }) succeeds
-  expect Slicer(Settings { ..mono, channels: 4097 }) fails :bad_settings
-  expect Slicer(Settings { ..mono, latency: (1 << 31) + 1 }) fails :bad_settings
-
-  // The others would take gigabytes to make.
-  expect Settings { ..mono, margin: 1 << 31, reach_back: 1 << 31, max_backlog: 1 << 31 }.is_valid()
-}
-
-test "bad settings are refused" {
-  bad = each(-1, max_setting_frames + 1)
-  expect Slicer(Settings { ..mono, channels: each(0, max_channels + 1) }) fails :bad_settings
-  expect Slicer(Settings { ..mono, latency: bad }) fails :bad_settings
-  expect Slicer(Settings { ..mono, margin: bad }) fails :bad_settings
-  expect Slicer(Settings { ..mono, reach_back: bad }) fails :bad_settings
-  level: F32 = each(-0.5, F32.nan(), F32.infinity())
-  expect Slicer(Settings { ..mono, silence_level: level }) fails :bad_settings
-  expect Slicer(Settings { ..mono, max_backlog: each(0, bad) }) fails :bad_settings
-}
-
-test "each time round gives a take of the range, as soon as its lead-out is in" {
-  var recorder = punching()
-  recorder.record_for(54)
-  expect recorder.saved.is_empty()
-  recorder.perform(1)
-  expect recorder.saved.size == 1
-  recorder.perform(185)
-  recorder.stop_for(5)
-
-  expect recorder.spans() == [(30, 50), (30, 50), (30, 40)]
-  expect recorder.coverages() == [:whole, :whole, :partial]
-  expect recorder.input_frames() == [33, 133, 233]
-  expect recorder.saved.all(saved => saved.cut.lead_in == 2 and saved.cut.lead_out == 2)
-  expect recorder.files() == [counting(32, 55), counting(132, 155), counting(232, 245)]
-  expect recorder.skipped == 0
-}
-
-test "with no latency or margin, a pass at the range's end waits for one frame, as at a seam" {
-  var recorder = punching(latency: 0, margin: 0)
-  recorder.record_for(50)
-  expect recorder.saved.is_empty()
-  recorder.perform(1)
-  expect recorder.spans() == [(30, 50)] and recorder.coverages() == [:whole]
-}
-
-test "playing along outside the range doesn't keep a pass" {
-  var recorder = punching()
-  recorder.record_for(133)
-  expect recorder.saved.size == 1 and recorder.skipped == 0
-  recorder.feed(List.filled(20, F32(0)))
-  recorder.perform(47)
-  recorder.stop_for(5)
-  expect recorder.spans() == [(30, 50)]
-  expect recorder.coverages() == [:whole] and recorder.skipped == 1
-}
-
-test "a late Record's reach counts the frames outside the range too" {
-  var recorder = punching(reach_back: 100)
-  recorder.slicer.play()
-  recorder.perform(135)
-  recorder.record_for(25)
-  recorder.stop_for(5)
-  expect recorder.spans() == [(35, 50), (30, 50)] and recorder.coverages() == [:partial, :whole]
-}
-
-test "a late Record judges each frame by the range of its own time" {
-  var recorder = punching()
-  recorder.slicer.play()
-  recorder.perform(60)
-  recorder.slicer.set_punch(70, 80)
-  recorder.record_for(40)
-  recorder.stop_for(5)
-  expect recorder.spans() == [(30, 50), (70, 80)] and recorder.coverages() == [:whole, :whole]
 }
 
 test "a new range only cuts a pass where it leaves a frame out" {
@@ -327,18 +216,149 @@ test "a range may reach the limits of the song" {
   expect recorder.spans() == [(-(1 << 60), -(1 << 60) + 5), ((1 << 60) - 3, 1 << 60)]
 }
 
-test "the range stays through Stop, a jump, a change of loop and the end of a recording" {
-  var recorder = punching(reach_back: 0)
-  recorder.record_for(10)
+test "losing the device keeps what had arrived, and makes no take of what hadn't" {
+  var recorder = Recorder(mono)
+  recorder.slicer.record()
+  recorder.slicer.play()
+  recorder.slicer.set_loop(0, 10)
+  recorder.perform(21)
+  recorder.slicer.finish()
+  recorder.drain()
+
+  expect recorder.spans() == [(0, 10), (0, 8)] and recorder.start is none
+  expect recorder.slicer.push([F32(1)]) fails :finished
+}
+
+// ---- A late Record reaches back ----
+
+test "a late Record has the audio that it reached for, and a margin before that" {
+  var recorder = Recorder(Settings { ..mono, latency: 0, reach_back: 20 })
+  recorder.slicer.play()
+  recorder.perform(100)
+  recorder.slicer.record()
+  recorder.perform(5)
   recorder.slicer.stop_recording()
+  recorder.perform(2)
+
+  cut = Take { position: 80, frames: 25, lead_in: 2, lead_out: 2, input_frame: 80, coverage: :free }
+  expect recorder.saved == [Saved { cut, samples: counting(79, 107) }]
+}
+
+test "a late Record's reach counts the frames outside the range too" {
+  var recorder = punching(reach_back: 100)
+  recorder.slicer.play()
+  recorder.perform(135)
+  recorder.record_for(25)
   recorder.stop_for(5)
-  recorder.slicer.jump(20)
-  recorder.slicer.set_loop(10, 90)
-  recorder.slicer.clear_loop()
-  recorder.record_for(200)
+  expect recorder.spans() == [(35, 50), (30, 50)] and recorder.coverages() == [:partial, :whole]
+}
+
+test "a late Record judges each frame by the range of its own time" {
+  var recorder = punching()
+  recorder.slicer.play()
+  recorder.perform(60)
+  recorder.slicer.set_punch(70, 80)
+  recorder.record_for(40)
   recorder.stop_for(5)
+  expect recorder.spans() == [(30, 50), (70, 80)] and recorder.coverages() == [:whole, :whole]
+}
+
+test "a late Record reaches back by the new latency" {
+  var recorder = Recorder(studio)
+  recorder.slicer.play()
+  recorder.perform(10)
+  recorder.stop_for(10)
+  recorder.slicer.set_latency(60)
+  recorder.slicer.play()
+  recorder.perform(50)
+  recorder.record_for(10)
+  recorder.stop_for(100)
+  expect recorder.spans() == [(20, 70)] and recorder.input_frames() == [90]
+}
+
+// ---- Only a silent pass is skipped ----
+
+test "one sample in any channel keeps its own pass, and not a neighbor whose margin has it" {
+  at = each(26..46)
+  recorder = with_one_sample(at, each(F32(0.26), F32(-0.26), F32.nan()))
+  expect recorder.input_frames() == [13] and recorder.skipped == 2
+  expect recorder.saved[0].samples.size == 28
+}
+
+test "sound before the first pass or after the last keeps nothing" {
+  recorder = with_one_sample(each(5, 66), 1.0)
+  expect recorder.saved.is_empty() and recorder.skipped == 3
+}
+
+test "playing along outside the range doesn't keep a pass" {
+  var recorder = punching()
+  recorder.record_for(133)
+  expect recorder.saved.size == 1 and recorder.skipped == 0
+  recorder.feed(List.filled(20, F32(0)))
+  recorder.perform(47)
+  recorder.stop_for(5)
+  expect recorder.spans() == [(30, 50)]
+  expect recorder.coverages() == [:whole] and recorder.skipped == 1
+}
+
+// ---- A verdict comes as soon as it can ----
+
+test "a pass is kept as soon as its lead-out is in, while the loop is still being recorded" {
+  var recorder = Recorder(Settings { ..mono, reach_back: each(0, 50) })
+  recorder.slicer.record()
+  recorder.slicer.play()
+  recorder.slicer.set_loop(0, 10)
+  recorder.perform(5)
+  for passes in 0..3 {
+    recorder.perform(9)
+    expect recorder.saved.size == passes
+    recorder.perform(1)
+    expect recorder.saved.size == passes + 1
+  }
+}
+
+test "with no latency or margin, a pass waits for one frame to show that it's over" {
+  var recorder = Recorder(Settings { ..mono, latency: 0, margin: 0 })
+  recorder.slicer.record()
+  recorder.slicer.play()
+  recorder.slicer.set_loop(0, 10)
+  recorder.perform(10)
+  expect recorder.saved.is_empty()
+
+  // The song is back at 0, but nothing has been played there, so it can still go on from 10.
+  recorder.slicer.jump(10)
+  recorder.perform(3)
+  recorder.slicer.jump(0)
+  recorder.perform(1)
+  expect recorder.spans() == [(0, 13)]
+}
+
+test "each time round gives a take of the range, as soon as its lead-out is in" {
+  var recorder = punching()
+  recorder.record_for(54)
+  expect recorder.saved.is_empty()
+  recorder.perform(1)
+  expect recorder.saved.size == 1
+  recorder.perform(185)
+  recorder.stop_for(5)
+
+  expect recorder.spans() == [(30, 50), (30, 50), (30, 40)]
+  expect recorder.coverages() == [:whole, :whole, :partial]
+  expect recorder.input_frames() == [33, 133, 233]
+  expect recorder.saved.all(saved => saved.cut.lead_in == 2 and saved.cut.lead_out == 2)
+  expect recorder.files() == [counting(32, 55), counting(132, 155), counting(232, 245)]
+  expect recorder.skipped == 0
+}
+
+test "with no latency or margin, a pass at the range's end waits for one frame, as at a seam" {
+  var recorder = punching(latency: 0, margin: 0)
+  recorder.record_for(50)
+  expect recorder.saved.is_empty()
+  recorder.perform(1)
   expect recorder.spans() == [(30, 50)] and recorder.coverages() == [:whole]
 }
+
+// ---- A take is whole if it has all of its passage ----
 
 test "with no range, a take's passage is the loop" {
   var recorder = punching()
@@ -411,52 +431,19 @@ test "a loop that's changed after a pass's last frame isn't its passage" {
   expect recorder.spans() == [(0, 100), (0, 100)] and recorder.coverages() == [:whole, :partial]
 }
 
-test "a new latency places the take, and sets the time of its verdict" {
-  var recorder = Recorder(studio)
-  recorder.slicer.set_latency(7)
-  recorder.record_for(10)
-  recorder.stop_for(8)
-  expect recorder.saved.is_empty()
-  recorder.perform(1)
-  expect recorder.spans() == [(0, 10)] and recorder.input_frames() == [7]
-}
+// ---- An event leaves the other controls alone ----
 
-test "between takes, the latency may go up, go down or stay the same" {
-  latency = each(8, 0, 3)
-  var recorder = Recorder(studio)
+test "the range stays through Stop, a jump, a change of loop and the end of a recording" {
+  var recorder = punching(reach_back: 0)
   recorder.record_for(10)
-  recorder.stop_for(10)
-  recorder.slicer.set_latency(latency)
-  recorder.record_for(10)
-  recorder.stop_for(100)
-
-  expect recorder.spans() == [(0, 10), (10, 20)] and recorder.input_frames() == [3, 20 + latency]
-  expect recorder.saved.all(saved => saved.cut.lead_in == 2 and saved.cut.lead_out == 2)
-  expect recorder.saved[1].samples == counting(19 + latency, 32 + latency)
-}
-
-test "while the song is playing, any latency is refused as busy" {
-  var recorder = Recorder(studio)
-  recorder.slicer.play()
-  recorder.perform(10)
-  expect recorder.slicer.set_latency(8) fails :busy
-  recorder.record_for(5)
-  expect recorder.slicer.set_latency(each(8, 3)) fails :busy
-  recorder.perform(5)
-  recorder.stop_for(100)
-  expect recorder.spans() == [(0, 20)] and recorder.input_frames() == [3]
-}
-
-test "a latency beyond the limits is a bad setting, even while the song is playing" {
-  var recorder = Recorder(studio)
-  recorder.slicer.set_latency(1 << 31)
-  recorder.slicer.set_latency(5)
-  expect recorder.slicer.set_latency(-1) fails :bad_settings
-  expect recorder.slicer.set_latency((1 << 31) + 1) fails :bad_settings
-  recorder.record_for(10)
-  expect recorder.slicer.set_latency(-1) fails :bad_settings
-  recorder.stop_for(100)
-  expect recorder.spans() == [(0, 10)] and recorder.input_frames() == [5]
+  recorder.slicer.stop_recording()
+  recorder.stop_for(5)
+  recorder.slicer.jump(20)
+  recorder.slicer.set_loop(10, 90)
+  recorder.slicer.clear_loop()
+  recorder.record_for(200)
+  recorder.stop_for(5)
+  expect recorder.spans() == [(30, 50)] and recorder.coverages() == [:whole]
 }
 
 test "a change of latency leaves the playhead, the loop, the range and Record" {
@@ -473,46 +460,18 @@ test "a change of latency leaves the playhead, the loop, the range and Record" {
   expect recorder.coverages() == [:whole, :whole]
 }
 
-test "a late Record reaches back by the new latency" {
+// ---- The latency can't change in play, or so that two passes would share input ----
+
+test "while the song is playing, any latency is refused as busy" {
   var recorder = Recorder(studio)
   recorder.slicer.play()
   recorder.perform(10)
-  recorder.stop_for(10)
-  recorder.slicer.set_latency(60)
-  recorder.slicer.play()
-  recorder.perform(50)
-  recorder.record_for(10)
+  expect recorder.slicer.set_latency(8) fails :busy
+  recorder.record_for(5)
+  expect recorder.slicer.set_latency(each(8, 3)) fails :busy
+  recorder.perform(5)
   recorder.stop_for(100)
-  expect recorder.spans() == [(20, 70)] and recorder.input_frames() == [90]
-}
-
-test "a take that's still on its way in keeps its latency, its audio and its time" {
-  var recorder = Recorder(studio)
-  recorder.record_for(10)
-  recorder.slicer.stop()
-  recorder.slicer.set_latency(each(3, 8, 1 << 31))
-  recorder.perform(4)
-  expect recorder.saved.is_empty()
-  recorder.perform(1)
-  expect recorder.spans() == [(0, 10)]
-  expect recorder.input_frames() == [3] and recorder.saved[0].samples == counting(2, 15)
-}
-
-test "takes that haven't been drained each keep their own latency" {
-  var recorder = Recorder(Settings { ..studio, max_backlog: 60 })
-  for n, latency in [8, 0, 5] {
-    recorder.slicer.record()
-    recorder.slicer.play()
-    recorder.push(counting(20 * n + 1, 20 * n + 10))
-    recorder.slicer.stop()
-    recorder.push(counting(20 * n + 11, 20 * n + 20))
-    recorder.slicer.set_latency(latency)
-  }
-
-  recorder.drain()
-  expect recorder.spans() == [(0, 10), (10, 20), (20, 30)]
-  expect recorder.input_frames() == [3, 28, 40]
-  expect recorder.files() == [counting(2, 15), counting(27, 40), counting(39, 52)]
+  expect recorder.spans() == [(0, 20)] and recorder.input_frames() == [3]
 }
 
 test "a lower latency is refused for just as long as two passes could share input" {
@@ -557,33 +516,6 @@ test "frames that weren't recorded don't hold up a lower latency" {
   expect punched.slicer.set_latency(1) succeeds
 }
 
-test "once the input has finished, a lower latency is accepted, and adds nothing to a take" {
-  var recorder = Recorder(studio)
-  recorder.slicer.set_loop(0, 10)
-  recorder.record_for(21)
-  recorder.slicer.finish()
-  recorder.slicer.set_latency(0)
-  recorder.drain()
-  expect recorder.spans() == [(0, 10), (0, 8)]
-  expect recorder.input_frames() == [3, 13] and recorder.start is none
-}
-
-test "a span's limits are checked before its order, and one that's refused changes nothing" {
-  var recorder = punching()
-  for (start, end) in [((1 << 60) + 1, 0), (0, -(1 << 60) - 1)] {
-    expect recorder.slicer.set_loop(start, end) fails :bad_position
-    expect recorder.slicer.set_punch(start, end) fails :bad_position
-  }
-
-  expect recorder.slicer.set_loop(1 << 60, 0) fails :empty_loop
-  expect recorder.slicer.set_punch(1 << 60, 0) fails :empty_range
-  recorder.record_for(160)
-  recorder.stop_for(10)
-
-  expect recorder.spans() == [(30, 50), (30, 50)] and recorder.input_frames() == [33, 133]
-  expect recorder.coverages() == [:whole, :whole]
-}
-
 test "passes that only a late Record reached hold up a lower latency, and keep their own" {
   var recorder = Recorder(studio)
   recorder.slicer.set_latency(25)
@@ -602,4 +534,90 @@ test "passes that only a late Record reached hold up a lower latency, and keep t
   expect recorder.input_frames() == [27, 37, 47]
   expect recorder.coverages() == [:whole, :whole, :partial]
   expect recorder.files() == [counting(26, 34), counting(36, 44), counting(46, 52)]
+}
+
+test "once the input has finished, a lower latency is accepted, and adds nothing to a take" {
+  var recorder = Recorder(studio)
+  recorder.slicer.set_loop(0, 10)
+  recorder.record_for(21)
+  recorder.slicer.finish()
+  recorder.slicer.set_latency(0)
+  recorder.drain()
+  expect recorder.spans() == [(0, 10), (0, 8)]
+  expect recorder.input_frames() == [3, 13] and recorder.start is none
+}
+
+// ---- Any other mistake is refused, and changes nothing ----
+
+test "a block that's refused can be pushed after reading" {
+  var recorder = Recorder(mono)
+  recorder.slicer.record()
+  recorder.slicer.play()
+  recorder.push(counting(1, 3))
+  expect recorder.push(counting(4, 5)) fails :backlog_full
+  expect recorder.slicer.position() == 3
+
+  recorder.drain()
+  recorder.push(counting(4, 7))
+  recorder.slicer.finish()
+  recorder.drain()
+  expect recorder.saved[0].samples == counting(2, 7)
+}
+
+test "bad arguments are refused" {
+  var slicer = Slicer(Settings { ..mono, channels: 2 }), buffer = [F32(0)]
+  expect slicer.push(counting(1, 3)) fails :partial_frame
+  expect slicer.read(edit buffer) fails :no_room
+  expect slicer.set_loop(5, each(4, 5)) fails :empty_loop
+  expect slicer.set_loop(0, Int.max_value()) fails :bad_position
+  expect slicer.set_loop(Int.min_value(), 0) fails :bad_position
+  expect slicer.jump(each(Int.min_value(), Int.max_value())) fails :bad_position
+}
+
+test "a span's limits are checked before its order, and one that's refused changes nothing" {
+  var recorder = punching()
+  for (start, end) in [((1 << 60) + 1, 0), (0, -(1 << 60) - 1)] {
+    expect recorder.slicer.set_loop(start, end) fails :bad_position
+    expect recorder.slicer.set_punch(start, end) fails :bad_position
+  }
+
+  expect recorder.slicer.set_loop(1 << 60, 0) fails :empty_loop
+  expect recorder.slicer.set_punch(1 << 60, 0) fails :empty_range
+  recorder.record_for(160)
+  recorder.stop_for(10)
+
+  expect recorder.spans() == [(30, 50), (30, 50)] and recorder.input_frames() == [33, 133]
+  expect recorder.coverages() == [:whole, :whole]
+}
+
+test "the settings' limits are accepted, and nothing beyond them" {
+  expect Slicer(Settings { ..mono, channels: 4096, latency: 1 << 31, silence_level: 0.0 }) succeeds
+  expect Slicer(Settings { ..mono, channels: 4097 }) fails :bad_settings
+  expect Slicer(Settings { ..mono, latency: (1 << 31) + 1 }) fails :bad_settings
+
+  // The others would take gigabytes to make.
+  expect Settings { ..mono, margin: 1 << 31, reach_back: 1 << 31, max_backlog: 1 << 31 }.is_valid()
+}
+
+test "bad settings are refused" {
+  bad = each(-1, max_setting_frames + 1)
+  expect Slicer(Settings { ..mono, channels: each(0, max_channels + 1) }) fails :bad_settings
+  expect Slicer(Settings { ..mono, latency: bad }) fails :bad_settings
+  expect Slicer(Settings { ..mono, margin: bad }) fails :bad_settings
+  expect Slicer(Settings { ..mono, reach_back: bad }) fails :bad_settings
+  level: F32 = each(-0.5, F32.nan(), F32.infinity())
+  expect Slicer(Settings { ..mono, silence_level: level }) fails :bad_settings
+  expect Slicer(Settings { ..mono, max_backlog: each(0, bad) }) fails :bad_settings
+}
+
+test "a latency beyond the limits is a bad setting, even while the song is playing" {
+  var recorder = Recorder(studio)
+  recorder.slicer.set_latency(1 << 31)
+  recorder.slicer.set_latency(5)
+  expect recorder.slicer.set_latency(-1) fails :bad_settings
+  expect recorder.slicer.set_latency((1 << 31) + 1) fails :bad_settings
+  recorder.record_for(10)
+  expect recorder.slicer.set_latency(-1) fails :bad_settings
+  recorder.stop_for(100)
+  expect recorder.spans() == [(0, 10)] and recorder.input_frames() == [5]
 }
