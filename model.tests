@@ -317,48 +317,53 @@ test "any session gives the model's takes" (setup: Setup, steps: List<Step>) {
   _ = compare(setup, steps)
 }
 
-// Generated lists are short and often stopped, so these sessions are long and mostly playing.
 test "long, busy sessions give the model's takes" {
-  var takes = 0
-  for seed in 0..150 {
-    var rng = random.new(seed)
-    setup = random_setup(edit rng)
-    takes += compare(setup, List.filled_by(200, _ => random_step(edit rng)))
-  }
-
-  expect takes > 2000
+  expect compare_long_sessions(150, :busy) > 2000
 }
 
 test "long sessions with punching give the model's takes" {
-  var takes = 0
-  for seed in 0..400 {
-    var rng = random.new(seed)
-    setup = random_setup(edit rng)
-    takes += compare(setup, List.filled_by(200, _ => random_punching_step(edit rng)))
-  }
-
-  expect takes > 4000
+  expect compare_long_sessions(400, :punching) > 4000
 }
 
 test "long sessions with changes of latency give the model's takes" {
+  expect compare_long_sessions(400, :changing_latency) > 4000
+}
+
+// Generated lists are short and often stopped, so these sessions are long and mostly playing.
+type LongSession = busy | punching | changing_latency
+
+// Returns how many takes the sessions made in all.
+fn compare_long_sessions(count: Int, kind: LongSession) -> Int {
   var takes = 0
-  for seed in 0..400 {
+  for seed in 0..count {
     var rng = random.new(seed)
     setup = random_setup(edit rng)
-    var steps = List<Step>()
-    for _ in 0..25 {
-      for _ in 0..rng.below(8) { steps.push(random_punching_step(edit rng)) }
-
-      // The song stops too briefly for a take to be sure of coming in.
-      steps.extend([Step.stop, :perform(rng.below(3)), :set_latency(rng.below(10))])
-      steps.extend([random_step(edit rng), :set_latency(rng.below(10)), :play])
-      steps.extend([Step.perform(rng.below(4)), :record])
-    }
-
-    takes += compare(setup, steps)
+    takes += compare(setup, random_steps(edit rng, kind))
   }
 
-  expect takes > 4000
+  takes
+}
+
+fn random_steps(edit rng: random.Rng, kind: LongSession) -> List<Step> {
+  match kind {
+    :busy => List.filled_by(200, _ => random_step(edit rng))
+    :punching => List.filled_by(200, _ => random_punching_step(edit rng))
+    :changing_latency => random_latency_steps(edit rng)
+  }
+}
+
+fn random_latency_steps(edit rng: random.Rng) -> List<Step> {
+  var steps = List<Step>()
+  for _ in 0..25 {
+    for _ in 0..rng.below(8) { steps.push(random_punching_step(edit rng)) }
+
+    // The song stops too briefly for a take to be sure of coming in.
+    steps.extend([Step.stop, :perform(rng.below(3)), :set_latency(rng.below(10))])
+    steps.extend([random_step(edit rng), :set_latency(rng.below(10)), :play])
+    steps.extend([Step.perform(rng.below(4)), :record])
+  }
+
+  steps
 }
 
 fn random_setup(edit rng: random.Rng) -> Setup {
