@@ -142,10 +142,8 @@ test "takes that haven't been drained each keep their own latency" {
 
 test "passes meet exactly, and stopping in the middle of one keeps it" {
   var recorder = Recorder(Settings { ..mono, channels: 2 })
-  recorder.slicer.record()
-  recorder.slicer.play()
   recorder.slicer.set_loop(0, 10)
-  recorder.perform(24)
+  recorder.record_for(24)
   recorder.stop_for(5)
 
   expect recorder.spans() == [(0, 10), (0, 10), (0, 4)]
@@ -155,10 +153,8 @@ test "passes meet exactly, and stopping in the middle of one keeps it" {
 test "a loop that's cleared at its end has gone round, unless a jump says where the song is" {
   has_jump = each(false, true)
   var recorder = Recorder(mono)
-  recorder.slicer.record()
-  recorder.slicer.play()
   recorder.slicer.set_loop(0, 10)
-  recorder.perform(10)
+  recorder.record_for(10)
   recorder.slicer.clear_loop()
   if has_jump { recorder.slicer.jump(10) }
   recorder.perform(15)
@@ -218,10 +214,8 @@ test "a range may reach the limits of the song" {
 
 test "losing the device keeps what had arrived, and makes no take of what hadn't" {
   var recorder = Recorder(mono)
-  recorder.slicer.record()
-  recorder.slicer.play()
   recorder.slicer.set_loop(0, 10)
-  recorder.perform(21)
+  recorder.record_for(21)
   recorder.slicer.finish()
   recorder.drain()
 
@@ -305,10 +299,8 @@ test "playing along outside the range doesn't keep a pass" {
 
 test "a pass is kept as soon as its lead-out is in, while the loop is still being recorded" {
   var recorder = Recorder(Settings { ..mono, reach_back: each(0, 50) })
-  recorder.slicer.record()
-  recorder.slicer.play()
   recorder.slicer.set_loop(0, 10)
-  recorder.perform(5)
+  recorder.record_for(5)
   for passes in 0..3 {
     recorder.perform(9)
     expect recorder.saved.size == passes
@@ -319,10 +311,8 @@ test "a pass is kept as soon as its lead-out is in, while the loop is still bein
 
 test "with no latency or margin, a pass waits for one frame to show that it's over" {
   var recorder = Recorder(Settings { ..mono, latency: 0, margin: 0 })
-  recorder.slicer.record()
-  recorder.slicer.play()
   recorder.slicer.set_loop(0, 10)
-  recorder.perform(10)
+  recorder.record_for(10)
   expect recorder.saved.is_empty()
 
   // The song is back at 0, but nothing has been played there, so it can still go on from 10.
