@@ -294,10 +294,7 @@ export fn Slicer.set_loop(edit self, start: Int, end: Int) fails Problem {
     @timeline.playhead.region is some(looped) and looped.start == start and looped.end == end
   }
 
-  loop_start = Position.of(start) else fail :bad_position
-  loop_end = Position.of(end) else fail :bad_position
-  if loop_end <= loop_start { fail :empty_loop }
-  @timeline.set_loop(Span { start: loop_start, end: loop_end })
+  @timeline.set_loop(checked_span(start, end, if_empty: :empty_loop))
 }
 
 export fn Slicer.clear_loop(edit self) {
@@ -316,16 +313,21 @@ export fn Slicer.set_punch(edit self, start: Int, end: Int) fails Problem {
     @timeline.punch is some(range) and range.start == start and range.end == end
   }
 
-  range_start = Position.of(start) else fail :bad_position
-  range_end = Position.of(end) else fail :bad_position
-  if range_end <= range_start { fail :empty_range }
-  @timeline.set_punch(Span { start: range_start, end: range_end })
+  @timeline.set_punch(checked_span(start, end, if_empty: :empty_range))
 }
 
 export fn Slicer.clear_punch(edit self) {
   claim @timeline.punch is none
 
   @timeline.set_punch(none)
+}
+
+// A bad position is refused as that, even if the span is also empty or backward.
+fn checked_span(start: Int, end: Int, if_empty: Problem) -> Span fails Problem {
+  span_start = Position.of(start) else fail :bad_position
+  span_end = Position.of(end) else fail :bad_position
+  if span_end <= span_start { fail if_empty }
+  Span { start: span_start, end: span_end }
 }
 
 // From now on, what's played is placed by this latency. What was played before keeps its own. It's
