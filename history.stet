@@ -66,7 +66,7 @@ pub spec fn has_latency(history: [Frame], start: Int, end: Int, latency: Int) ->
 pub spec fn follows(history: [Frame], start: Size, position: Int, playhead: Playhead) -> Bool {
   position_at(history, start, playhead) == position and every frame in start..history.size {
     history[frame].position is some(played)
-      and position_at(history, frame + 1, playhead) == successor(played, playhead.region)
+      and position_at(history, frame + 1, playhead) == successor(played, playhead.loop_span)
   }
 }
 

@@ -36,14 +36,14 @@ data Setup {
 }
 
 // One frame of output. `recording` counts the presses of Record, and is none if Record was off.
-// `latency`, `range` and `region` are the latency, punch range and loop of when it was played.
+// `latency`, `range` and `loop_span` are the latency, punch range and loop of when it was played.
 data Played {
   position: Int?,
   run: Int,
   latency: Int,
   recording: Int? = none,
   range: (Int, Int)? = none,
-  region: (Int, Int)? = none,
+  loop_span: (Int, Int)? = none,
 }
 
 fn Played.is_recorded(self) -> Bool {
@@ -66,7 +66,7 @@ data Model {
   input: List<F32> = [],
   frames: List<Played> = [],
   position: Int = 0,
-  region: (Int, Int)? = none,
+  loop_span: (Int, Int)? = none,
   range: (Int, Int)? = none,
   is_playing: Bool = false,
   stops: Int = 0,
@@ -88,11 +88,11 @@ fn Model.push(edit self, samples: [F32]) {
       latency: @latency,
       recording: @recording,
       range: @range,
-      region: @region,
+      loop_span: @loop_span,
     })
 
     @position += 1
-    if @region is some((start, end)) and @position == end { @position = start }
+    if @loop_span is some((start, end)) and @position == end { @position = start }
   }
 }
 
@@ -162,7 +162,7 @@ fn Model.coverage(self, first: Int, frames: Int) -> Coverage {
   var last = first
   while @frames.get(last + 1) is some(next) and next.continues(@frames[last]) { last += 1 }
 
-  (start, end) = @frames[last].range else @frames[last].region else return :free
+  (start, end) = @frames[last].range else @frames[last].loop_span else return :free
   for position in start..end {
     if not @frames[first..first + frames].any(frame => frame.position == position) {
       return :partial
@@ -241,11 +241,11 @@ fn apply(edit recorder: Recorder, edit model: Model, step: Step) {
     }
     :set_loop(start, length) => {
       recorder.slicer.set_loop(start, start + length + 1)
-      model.region = (start, start + length + 1)
+      model.loop_span = (start, start + length + 1)
     }
     :clear_loop => {
       recorder.slicer.clear_loop()
-      model.region = none
+      model.loop_span = none
     }
     :set_punch(start, length) => {
       recorder.slicer.set_punch(start, start + length + 1)

@@ -23,25 +23,25 @@ pub fn Span.frames_until_edge(self, position: Int, frames: Size) -> Size {
 }
 
 // `position` is that of the next frame to be played.
-pub data Playhead { position: Int = 0, region: Span? = none }
+pub data Playhead { position: Int = 0, loop_span: Span? = none }
 
 // Returns the position that's played after this one.
-pub spec fn successor(position: Int, region: Span?) -> Int {
-  if region is some(looped) and position + 1 == looped.end { looped.start } else { position + 1 }
+pub spec fn successor(position: Int, loop_span: Span?) -> Int {
+  if loop_span is some(looped) and position + 1 == looped.end { looped.start } else { position + 1 }
 }
 
 // Plays `frames` frames, or fewer if the end of the loop comes first, and returns how many.
 pub fn Playhead.advance(edit self, frames: Size) -> Size {
   require frames > 0, -max_position <= @position <= 2 * max_position
-  claim 0 < result <= frames and @region == old @region
+  claim 0 < result <= frames and @loop_span == old @loop_span
 
   claim every played in old @position..old @position + result - 1 {
-    successor(played, @region) == played + 1
+    successor(played, @loop_span) == played + 1
   }
 
-  claim @position == successor(old @position + result - 1, @region)
+  claim @position == successor(old @position + result - 1, @loop_span)
 
-  if @region is some(looped) and @position < looped.end <= @position + frames {
+  if @loop_span is some(looped) and @position < looped.end <= @position + frames {
     played = looped.end - @position
     @position = looped.start
     return played

@@ -1,5 +1,5 @@
 fn looping_at(position: Int) -> Playhead {
-  Playhead { position, region: Span { start: 10, end: 20 } }
+  Playhead { position, loop_span: Span { start: 10, end: 20 } }
 }
 
 test "without a loop it plays straight on" {

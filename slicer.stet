@@ -166,7 +166,7 @@ pub type Slicer {
   claim every pub method except [jump, push] { @position() == (old self).position() }
 
   claim every pub method except [set_loop, clear_loop] {
-    @timeline.playhead.region == old @timeline.playhead.region
+    @timeline.playhead.loop_span == old @timeline.playhead.loop_span
   }
 
   claim every pub method except [set_punch, clear_punch] { @timeline.punch == old @timeline.punch }
@@ -221,7 +221,7 @@ export fn Slicer.new(settings: Settings) -> Slicer fails Problem {
       and not result.is_finished
       and result.backlog == 0
       and result.begun is none
-      and result.timeline.playhead == Playhead { position: 0, region: none }
+      and result.timeline.playhead == Playhead { position: 0, loop_span: none }
       and result.timeline.punch is none
       and result.timeline.latency() == settings.latency
       and not result.timeline.is_playing
@@ -291,14 +291,14 @@ export fn Slicer.set_loop(edit self, start: Int, end: Int) fails Problem {
   claim if fails { identical(self, old self) }
 
   claim if succeeds {
-    @timeline.playhead.region is some(looped) and looped.start == start and looped.end == end
+    @timeline.playhead.loop_span is some(looped) and looped.start == start and looped.end == end
   }
 
   @timeline.set_loop(checked_span(start, end, if_empty: :empty_loop))
 }
 
 export fn Slicer.clear_loop(edit self) {
-  claim @timeline.playhead.region is none
+  claim @timeline.playhead.loop_span is none
 
   @timeline.set_loop(none)
 }

@@ -201,7 +201,7 @@ pub fn Timeline.stop(edit self) {
 
 pub fn Timeline.jump(edit self, position: Position) { @playhead.position = position }
 
-pub fn Timeline.set_loop(edit self, region: Span?) { @playhead.region = region }
+pub fn Timeline.set_loop(edit self, loop_span: Span?) { @playhead.loop_span = loop_span }
 
 pub fn Timeline.set_punch(edit self, range: Span?) { @punch = range }
 
@@ -272,7 +272,7 @@ pub fn Timeline.advance(edit self, frames: Size) {
     spec stopped = Frame {
       position: none,
       is_recordable: false,
-      passage: @punch else @playhead.region,
+      passage: @punch else @playhead.loop_span,
       latency: @latency(),
       is_wanted: false,
     }
@@ -303,7 +303,7 @@ pub spec fn Timeline.carries_on_from(self, before: Timeline) -> Bool {
   extends(@history, before.history)
     and @is_playing == before.is_playing
     and @is_recording == before.is_recording
-    and @playhead.region == before.playhead.region
+    and @playhead.loop_span == before.playhead.loop_span
     and @punch == before.punch
     and @latency() == before.latency()
     and @is_judged_since(before.now())
@@ -314,7 +314,7 @@ pub spec fn Timeline.carries_on_from(self, before: Timeline) -> Bool {
 pub spec fn Timeline.is_judged_since(self, start: Int) -> Bool {
   0 <= start and every frame in start..@now() {
     @history[frame].is_recordable == is_recordable(@history[frame].position, @punch)
-      and @history[frame].passage == (@punch else @playhead.region)
+      and @history[frame].passage == (@punch else @playhead.loop_span)
       and @history[frame].latency == @latency()
       and @history[frame].is_wanted == (@is_recording and @history[frame].is_recordable)
   }
@@ -364,7 +364,7 @@ fn Timeline.play_in_order(edit self, frames: Size) {
 
   played = @playhead.advance(@punch?.frames_until_edge(first, frames) else frames)
   @current.end += played
-  @current.passage = @punch else @playhead.region
+  @current.passage = @punch else @playhead.loop_span
   if not is_in_range { @current = @current.since(@current.end) }
   spec added = range_list(first, first + played).map(position => Frame {
     position,
