@@ -31,10 +31,16 @@ pub type Call =
   | push
   | read
 
+// README.md promises this. It isn't taken from limits.stet, so lowering that would fail the proof.
+const promised_session_samples = 1 << 56
+
 // slicer.stet may call `panic`, and its claims say nothing of a call that does. This shows that no
-// export does, in a session of up to 2^56 samples.
+// export does, in a session of up to that many samples.
 pub fn make_call(edit slicer: Slicer, call: Call, edit samples: [F32]) {
-  proved require if call is :push { slicer.samples_pushed() + samples.size <= 1 << 56 }
+  proved require if call is :push {
+    slicer.samples_pushed() + samples.size <= promised_session_samples
+  }
+
   claim never panics
 
   match call {

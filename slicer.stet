@@ -10,6 +10,7 @@ must only panic explicitly
 part read_rules, proofs/slicer
 
 import ./history { Frame, all_wanted, extends, follows, has_latency, none_wanted, reaches_back }
+import ./limits { Latency, max_channels, max_session_samples, max_setting_frames }
 import ./playhead { Playhead, Position, Span }
 import ./tape { Tape }
 import ./timeline { Pass, Timeline }
@@ -36,10 +37,6 @@ pub data Settings {
   // largest block that the device delivers.
   max_backlog: Int,
 }
-
-// These limits are far beyond any studio's needs, and keep the arithmetic from overflowing.
-export const max_channels = 4096
-export const max_setting_frames = 1 << 31
 
 // Why a call was refused. A call that's refused changes nothing.
 pub type Problem =
@@ -240,7 +237,7 @@ export fn Slicer.new(settings: Settings) -> Slicer fails Problem {
 
 fn Settings.is_valid(self) -> Bool {
   1 <= @channels <= max_channels
-    and 0 <= @latency <= max_setting_frames
+    and Latency.of(@latency) is not none
     and 0 <= @margin <= max_setting_frames
     and 0 <= @reach_back <= max_setting_frames
     and 0.0 <= @silence_level < F32.infinity()
@@ -340,10 +337,10 @@ export fn Slicer.set_latency(edit self, latency: Int) fails Problem {
   claim succeeds == (is_in_limits and not old @timeline.is_playing and is_clear)
   claim if succeeds { @timeline.latency() == latency } else { identical(self, old self) }
 
-  if not (0 <= latency <= max_setting_frames) { fail :bad_settings }
+  new_latency = Latency.of(latency) else fail :bad_settings
   if @timeline.is_playing { fail :busy }
-  if not @is_finished and @timeline.would_overlap(latency) { fail :busy }
-  @timeline.set_latency(latency)
+  if not @is_finished and @timeline.would_overlap(new_latency) { fail :busy }
+  @timeline.set_latency(new_latency)
 }
 
 // Starts recording, from `reach_back` frames ago. It doesn't reach to before Play, or into what's
@@ -409,7 +406,9 @@ export fn Slicer.push(edit self, samples: [F32]) fails Problem {
   frames = samples.size / @settings.channels
   if @backlog + frames > @settings.max_backlog { fail :backlog_full }
 
-  if @tape.written + samples.size > 1 << 56 { panic("the session has had over 2^56 samples") }
+  if @tape.written + samples.size > max_session_samples {
+    panic("the session has had over 2^56 samples")
+  }
 
   @tape.write(samples)
   @timeline.advance(frames)

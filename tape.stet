@@ -1,5 +1,7 @@
 // Remembers the most recent samples of the input, in a fixed amount of memory.
 
+import ./limits { max_session_samples }
+
 // Samples are numbered from 0, in the order they were written.
 pub type Tape {
   ring: List<F32>,
@@ -30,7 +32,7 @@ pub fn Tape.new(capacity: Size) -> Tape {
 pub fn Tape.capacity(self) -> Size { @ring.size }
 
 pub fn Tape.write(edit self, samples: [F32]) {
-  require samples.size <= @capacity(), @written + samples.size <= 1 << 56
+  require samples.size <= @capacity(), @written + samples.size <= max_session_samples
   claim identical(@input, old @input + samples)
   claim @written == old @written + samples.size and @capacity() == old @capacity()
 

@@ -8,9 +8,8 @@ import ./history {
   Frame, all_recordable, all_wanted, extends, follows, has_latency, none_recordable, none_wanted,
   reaches_back,
 }
+import ./limits { Latency, max_session_samples }
 import ./playhead { Playhead, Position, Span, max_position }
-
-pub type Latency = Int where 0 <= it <= 1 << 31
 
 // The frames from `start` up to `end` played consecutive positions of the song, from `position` on.
 // `passage` is the punch range, or else the loop, that was set when the last of them was played.
@@ -254,7 +253,7 @@ pub fn Timeline.stop_recording(edit self) {
 }
 
 pub fn Timeline.advance(edit self, frames: Size) {
-  require @now() + frames <= 1 << 56
+  require @now() + frames <= max_session_samples
   claim @now() == old @now() + frames and @carries_on_from(old self)
   claim (old self).leads_to(self)
 
@@ -338,7 +337,7 @@ pub spec fn Timeline.leads_to(self, later: Timeline) -> Bool {
 
 // Plays up to `frames` frames, as far as the end of the loop or an edge of the punch range.
 fn Timeline.play_in_order(edit self, frames: Size) {
-  require frames > 0, @now() + frames <= 1 << 56
+  require frames > 0, @now() + frames <= max_session_samples
   proved require @is_playing
   claim old @now() < @now() <= old @now() + frames and extends(@history, old @history)
   claim follows(@history, old @now(), old @playhead.position, @playhead)
