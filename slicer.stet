@@ -38,6 +38,15 @@ pub data Settings {
   max_backlog: Int,
 }
 
+// The settings that a slicer keeps. The latency can change, so only the timeline has that.
+data FixedSettings {
+  channels: Int,
+  margin: Int,
+  reach_back: Int,
+  silence_level: F32,
+  max_backlog: Int,
+}
+
 // Why a call was refused. A call that's refused changes nothing.
 pub type Problem =
   | bad_settings
@@ -83,7 +92,7 @@ pub data Take {
 pub type Output = nothing | begin(Start) | audio(Size) | keep(Take) | skip
 
 pub type Slicer {
-  settings: Settings,
+  settings: FixedSettings,
   timeline: Timeline,
   tape: Tape,
 
@@ -213,14 +222,21 @@ export fn Slicer.new(settings: Settings) -> Slicer fails Problem {
   claim succeeds == settings.is_valid()
 
   claim if succeeds {
-    identical(result.settings, settings)
-      and result.now() == 0
+    result.settings.channels == settings.channels
+      and result.timeline.latency() == settings.latency
+      and result.settings.margin == settings.margin
+      and result.settings.reach_back == settings.reach_back
+      and identical(result.settings.silence_level, settings.silence_level)
+      and result.settings.max_backlog == settings.max_backlog
+  }
+
+  claim if succeeds {
+    result.now() == 0
       and not result.is_finished
       and result.backlog == 0
       and result.begun is none
       and result.timeline.playhead == Playhead { position: 0, loop_span: none }
       and result.timeline.punch is none
-      and result.timeline.latency() == settings.latency
       and not result.timeline.is_playing
       and not result.timeline.is_recording
       and result.timeline.endings.is_empty()
@@ -228,16 +244,28 @@ export fn Slicer.new(settings: Settings) -> Slicer fails Problem {
 
   if not settings.is_valid() { fail :bad_settings }
 
+  fixed = settings.fixed()
   Slicer {
-    settings,
+    settings: fixed,
     timeline: Timeline(settings.reach_back, settings.latency),
-    tape: Tape((settings.look_behind() + settings.max_backlog) * settings.channels),
+    tape: Tape((fixed.look_behind() + fixed.max_backlog) * fixed.channels),
   }
 }
 
-fn Settings.is_valid(self) -> Bool {
+fn Settings.fixed(self) -> FixedSettings {
+  FixedSettings {
+    channels: @channels,
+    margin: @margin,
+    reach_back: @reach_back,
+    silence_level: @silence_level,
+    max_backlog: @max_backlog,
+  }
+}
+
+fn Settings.is_valid(self) -> Bool { Latency.of(@latency) is not none and @fixed().is_valid() }
+
+fn FixedSettings.is_valid(self) -> Bool {
   1 <= @channels <= max_channels
-    and Latency.of(@latency) is not none
     and 0 <= @margin <= max_setting_frames
     and 0 <= @reach_back <= max_setting_frames
     and 0.0 <= @silence_level < F32.infinity()
@@ -246,7 +274,7 @@ fn Settings.is_valid(self) -> Bool {
 
 // Returns how much of the input may still be needed when all that's ready has been read. A pass's
 // lead-in is read after the lead-out of the one before, which ends two margins later.
-fn Settings.look_behind(self) -> Size {
+fn FixedSettings.look_behind(self) -> Size {
   require @is_valid()
 
   @reach_back + 2 * @margin
@@ -537,7 +565,7 @@ fn Take.audio_start(self) -> Int { @input_frame - @lead_in }
 fn Take.audio_end(self) -> Int { @input_frame + @frames + @lead_out }
 
 // Returns as much of a pass's take as the first `now` frames of input hold.
-fn take_so_far(pass: Pass, now: Size, settings: Settings) -> Take {
+fn take_so_far(pass: Pass, now: Size, settings: FixedSettings) -> Take {
   require settings.is_valid(), pass.input_start() < now
 
   start = pass.input_start()
