@@ -12,30 +12,13 @@ compile() {
 compile hosts/cpp/tests.cpp
 dist/tests
 
-# Callers copy the README's examples, so they have to do what they say.
-run_example() {
-  sed -n "/^## $1\$/,/^## /p" README.md | sed -n '/^```cpp$/,/^```$/p' | grep -v '^```' > dist/readme.cpp
-  compile dist/readme.cpp
-  dist/readme > dist/readme.txt
-}
-
-run_example "Call it"
+# Callers copy the README's example, so it has to do what it says.
+sed -n '/^```cpp$/,/^```$/p' README.md | grep -v '^```' > dist/readme.cpp
+compile dist/readme.cpp
+dist/readme > dist/readme.txt
 diff - dist/readme.txt <<END
 4000 frames at 0
 1000 frames at 0
-END
-
-run_example "Punch in and out"
-diff - dist/readme.txt <<END
-96000 frames at 144000, whole
-96000 frames at 144000, whole
-48000 frames at 144000, partial
-END
-
-run_example "Change the latency"
-diff - dist/readme.txt <<END
-1500 frames at 0, from input frame 300
-1500 frames at 1500, from input frame 2120
 END
 
 compile hosts/cpp/take_folder_tests.cpp -Wl,--wrap=fclose

@@ -13,6 +13,9 @@
 
 namespace {
 
+// Each take's position and length.
+using Places = std::vector<std::pair<int64_t, int64_t>>;
+
 struct Memory : takes::Sink {
   struct Saved {
     takes::Take take;
@@ -29,6 +32,12 @@ struct Memory : takes::Sink {
   }
   void keep(const takes::Take &take) override { saved.push_back({take, file}); }
   void skip() override { skipped++; }
+
+  Places places() const {
+    Places places;
+    for (const auto &[take, samples] : saved) places.push_back({take.position, take.frames});
+    return places;
+  }
 };
 
 struct DiskFull {};
@@ -63,7 +72,13 @@ bool is_refused(slicer_Problem problem, auto call) {
   return false;
 }
 
-using Places = std::vector<std::pair<int64_t, int64_t>>;
+// Pushes blocks of steady sound in one channel, with a drain after each.
+void perform(takes::Slicer &slicer, takes::Sink &sink, int blocks, size_t block_frames) {
+  for (int i = 0; i < blocks; i++) {
+    slicer.push(std::vector<float>(block_frames, 0.5f));
+    slicer.drain(sink);
+  }
+}
 
 // A cable runs from the output to the input, and each sample of the song is its own position. So
 // every sample of a take says where it belongs.
@@ -137,9 +152,7 @@ Places takes_around(void (takes::Slicer::*event)(), int64_t final_position) {
   Memory disk;
   slicer.finish();
   slicer.drain(disk);
-  Places places;
-  for (const auto &saved : disk.saved) places.push_back({saved.take.position, saved.take.frames});
-  return places;
+  return disk.places();
 }
 
 void each_event_does_its_own_job() {
@@ -175,6 +188,27 @@ void a_punched_loopback_lands_on_its_own_position() {
     EXPECT(studio.disk.saved[n].take.coverage ==
            (is_whole ? slicer_Coverage_whole : slicer_Coverage_partial));
   }
+}
+
+void punching_a_phrase_gives_whole_takes_and_a_partial_one() {
+  const int64_t second = 48000;
+  takes::Slicer slicer({.channels = 1, .latency = 300, .margin = 100, .reach_back = 4 * second,
+                        .silence_level = 0.001f, .max_backlog = 480});
+  Memory disk;
+  slicer.set_loop(0, 8 * second);
+  slicer.set_punch(3 * second, 5 * second);
+  slicer.record();
+  slicer.play();
+  perform(slicer, disk, 2000, 480);  // Twice round, and halfway through the phrase again.
+  slicer.stop();
+  perform(slicer, disk, 100, 480);
+  slicer.finish();
+  slicer.drain(disk);
+
+  EXPECT(disk.places() == Places({{144000, 96000}, {144000, 96000}, {144000, 48000}}));
+  EXPECT(disk.saved[0].take.coverage == slicer_Coverage_whole);
+  EXPECT(disk.saved[1].take.coverage == slicer_Coverage_whole);
+  EXPECT(disk.saved[2].take.coverage == slicer_Coverage_partial);
 }
 
 // Stet can't tell one NaN from another, so this is the only test of their payloads.
@@ -302,6 +336,26 @@ void a_loopback_lands_on_its_own_position_as_the_latency_changes() {
   studio.expect_takes({{1000, 200}, {1200, 100}, {1300, 50}});
 }
 
+void a_new_latency_places_the_next_take() {
+  takes::Slicer slicer({.channels = 1, .latency = 300, .margin = 100, .reach_back = 0,
+                        .silence_level = 0.001f, .max_backlog = 500});
+  Memory disk;
+  auto record_take = [&] {
+    slicer.record();
+    slicer.play();
+    perform(slicer, disk, 3, 500);
+    slicer.stop();
+    perform(slicer, disk, 1, 500);
+  };
+
+  record_take();
+  slicer.set_latency(120);
+  record_take();
+
+  EXPECT(disk.places() == Places({{0, 1500}, {1500, 1500}}));
+  EXPECT(disk.saved[0].take.input_frame == 300 && disk.saved[1].take.input_frame == 2120);
+}
+
 // The largest settings need 2^47 bytes, which no machine has.
 void a_slicer_that_is_too_big_ends_no_other_take() {
   takes::Slicer slicer(settings());
@@ -426,12 +480,14 @@ int main() {
   a_loopback_lands_on_its_own_position();
   each_event_does_its_own_job();
   a_punched_loopback_lands_on_its_own_position();
+  punching_a_phrase_gives_whole_takes_and_a_partial_one();
   every_bit_is_kept();
   only_a_silent_pass_is_skipped();
   a_block_that_fails_leaves_no_hole();
   a_sink_gets_everything_once_whatever_fails();
   a_mistake_is_an_exception_and_not_a_crash();
   a_loopback_lands_on_its_own_position_as_the_latency_changes();
+  a_new_latency_places_the_next_take();
   a_slicer_that_is_too_big_ends_no_other_take();
   a_failing_sink_holds_back_the_input();
   no_call_from_the_sink_spoils_a_take();
