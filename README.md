@@ -97,6 +97,8 @@ read_rules.stet and proved.stet.
 - **No frame is lost or shared.** Outside their margins, passes cover the recorded frames in order,
   and share no input, however the latency changes. A pass is cut just where a recording ended, or
   the song went somewhere else or left the punch range.
+- **Stopping keeps what was played.** Once recording has ended and `latency + margin` more frames
+  have come, or the input has finished, a drain keeps or skips every recorded frame that arrived.
 - **A pass is skipped if it's silent** outside its margins, and kept otherwise.
 - **A take is rightly called whole, partial or free,** as "Punch in and out" defines those.
 - **Passes come one at a time,** each as `begin`, its audio and one verdict. `keep` has the position
@@ -107,7 +109,7 @@ read_rules.stet and proved.stet.
 - **Each event does its own job and no other,** except that `stop` and `finish` end both the song
   and the recording. A new slicer has its settings, and is stopped at 0, with no loop, range or
   recording. While the song plays, it moves on by one for each frame that's pushed, and round the loop.
-- **A fair call is accepted, and one that's refused changes nothing.** Any position within 2^60 of 0
+- **A valid call is accepted, and a refused one changes nothing.** Any position within 2^60 of 0
   is accepted, and so is any loop or range of those that isn't empty or backward. After a drain, so
   is a push of up to `max_backlog` whole frames, until `finish`. `set_latency` is refused in just
   the three cases under "Change the latency".

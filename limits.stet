@@ -1,4 +1,5 @@
-// The library's limits, which are far beyond any studio's needs.
+// The library's limits, which are far beyond any studio's needs. That of a position is in
+// playhead.stet, beside its type.
 
 // With `max_setting_frames`, this keeps the count of samples that are held from overflowing.
 export const max_channels = 4096
